@@ -1,0 +1,196 @@
+// Reads a design file, which has one statement on each line. README.md describes them.
+import bitset { BitSet }
+import ./design { Bulb, Design, Drum, Lamp, Milliwatts, Panel, Part, Point, Rpm }
+import ./values { Mistake }
+
+// There's no line if something is missing from the file as a whole.
+pub data Error { line: Int?, message: Text }
+
+type Statement { line: Int, keyword: Str, words: List<Str> }
+
+type Parser {
+  limit: Milliwatts? = none,
+  motor: Rpm? = none,
+  lamps: List<Lamp> = [],
+  drums: List<Drum> = [],
+  lamp_names: Names = Names { kind: "lamp" },
+  drum_names: Names = Names { kind: "drum" },
+  panel_names: Names = Names { kind: "panel" },
+}
+
+// The panel that's being read. Its bulbs and parts go straight onto its drum.
+type Draft {
+  line: Int,
+  name: Text,
+  drum: Size,
+  origin: Point,
+  first_bulb: Size,
+  part_names: Names = Names { kind: "part" },
+  frames: List<BitSet> = [],
+}
+
+type Names { kind: Text, indexes: Map<Text, Size> = Map() }
+
+fn Names.define(edit self, word: Str, index: Size) {
+  if @indexes.has(word) {
+    fail Mistake { message: "there's already a {@kind} named {word}" }
+  }
+
+  @indexes[values.name(word)] = index
+}
+
+fn Names.find(self, word: Str) -> Size {
+  @indexes.get(word) else fail Mistake { message: "no {@kind} named {word} comes before this" }
+}
+
+pub fn parse(text: Str) -> Design {
+  var parser = Parser {}, draft: Draft? = none
+  for index, line in text.trim_prefix("\u{feff}").lines() {
+    words = line.cut('#').0.words().list()
+    keyword = words.first() else continue
+    if keyword == "panel" and draft.take() is some(done) { parser.finish_panel(done) }
+    parser.read(Statement { line: index + 1, keyword, words: words[1..] }, edit draft) catch e {
+      fail Error { line: index + 1, message: e.message }
+    }
+  }
+
+  parser.finish_panel(draft else fail Error { line: none, message: "there's no panel" })
+  limit = parser.limit else fail Error { line: none, message: "there's no load limit" }
+  if parser.drums.first_where(drum => drum.panels.is_empty()) is some(idle) {
+    fail Error { line: none, message: "drum {idle.name} has no panel" }
+  }
+
+  Design {
+    limit,
+    motor: parser.motor else 1440,
+    lamps: take parser.lamps,
+    drums: take parser.drums,
+  }
+}
+
+fn usage(form: Str) -> Mistake { Mistake { message: "write this as: {form}" } }
+
+fn Parser.read(edit self, statement: Statement, edit draft: Draft?) {
+  words = statement.words
+  match statement.keyword {
+    "limit" => {
+      [watts] = words else fail usage("limit WATTS")
+      if @limit is not none { fail Mistake { message: "the limit is given twice" } }
+      @limit = values.load(watts)
+    }
+    "motor" => {
+      [speed] = words else fail usage("motor RPM")
+      if @motor is not none { fail Mistake { message: "the motor is given twice" } }
+      @motor = values.rpm(speed)
+    }
+    "lamp" => @add_lamp(words)
+    "drum" => @add_drum(words)
+    "panel" => draft = @start_panel(statement.line, words)
+    "bulbs" => {
+      edit panel = draft else fail Mistake { message: "bulbs need a panel before them" }
+      [part, lamp, ..] = words else fail usage("{statement.keyword} PART LAMP ...")
+      points = words[2..].map(word => values.point(word))
+      if points.is_empty() { fail usage("bulbs PART LAMP X,Y ...") }
+      panel.add_bulbs(edit @drums[panel.drum], part, @lamp_names.find(lamp), points)
+    }
+    "frame" => {
+      edit panel = draft else fail Mistake { message: "a frame needs a panel before it" }
+      var lit = BitSet.new()
+      for word in words { panel.select(@drums[panel.drum].parts, word, edit lit) }
+      panel.frames.push(lit)
+    }
+    else => fail values.expected("a statement such as lamp, panel or frame", statement.keyword)
+  }
+}
+
+fn Parser.add_lamp(edit self, words: [Str]) {
+  form = "lamp NAME watts=W [color=RRGGBB] [warm=MS] [cool=MS]"
+  [name, ..] = words else fail usage(form)
+  @lamp_names.define(name, @lamps.size)
+  given = values.settings(words[1..], ["watts", "color", "warm", "cool"])
+  @lamps.push(Lamp {
+    name,
+    load: values.load(given.get("watts") else fail usage(form)),
+    color: values.color(given.get("color") else "ffd9a0"),
+    warm: values.milliseconds(given.get("warm") else "40"),
+    cool: values.milliseconds(given.get("cool") else "120"),
+  })
+}
+
+fn Parser.add_drum(edit self, words: [Str]) {
+  [name, ..] = words else fail usage("drum NAME [frame=MS] [diameter=MM] [brush=MM] [pitch=MM]")
+  @drum_names.define(name, @drums.size)
+  given = values.settings(words[1..], ["frame", "diameter", "brush", "pitch"])
+  @drums.push(Drum {
+    name,
+    frame_time: values.milliseconds(given.get("frame") else "250"),
+    diameter: values.millimeters(given.get("diameter") else "150"),
+    brush: values.millimeters(given.get("brush") else "3"),
+    pitch: values.millimeters(given.get("pitch") else "15"),
+  })
+}
+
+fn Parser.start_panel(edit self, line: Int, words: [Str]) -> Draft {
+  form = "panel NAME drum=DRUM [at=X,Y]"
+  [name, ..] = words else fail usage(form)
+  given = values.settings(words[1..], ["drum", "at"])
+  drum = @drum_names.find(given.get("drum") else fail usage(form))
+  @panel_names.define(name, @drums[drum].panels.size)
+  origin = values.point(given.get("at") else "0,0")
+  Draft { line, name, drum, origin, first_bulb: @drums[drum].bulbs.size }
+}
+
+fn Parser.finish_panel(edit self, take draft: Draft) {
+  Draft { line, name, drum, first_bulb, frames, .. } = take draft
+  bulb_count = @drums[drum].bulbs.size - first_bulb
+  if bulb_count == 0 { fail Error { line, message: "panel {name} has no bulbs" } }
+  if frames.is_empty() { fail Error { line, message: "panel {name} has no frames" } }
+  @drums[drum].panels.push(Panel { name, first_bulb, bulb_count, frames })
+}
+
+// Statements that follow one another with the same name make one part.
+fn Draft.add_bulbs(edit self, edit drum: Drum, name: Str, lamp: Size, points: [Point]) {
+  if @part_names.indexes.get(name) != drum.parts.size - 1 {
+    @part_names.define(name, drum.parts.size)
+    drum.parts.push(Part { name, first_bulb: drum.bulbs.size, bulb_count: 0 })
+  }
+
+  part = drum.parts.size - 1
+  drum.parts[part].bulb_count += points.size
+  for point in points {
+    position = Point { x: @origin.x + point.x, y: @origin.y + point.y }
+    drum.bulbs.push(Bulb { position, lamp, panel: drum.panels.size, part })
+  }
+}
+
+// Lights the bulbs that a word names: petal, petal:3, petal:3-9, petal:3-9/2 or petal:3/2.
+fn Draft.select(self, parts: [Part], word: Str, edit lit: BitSet) {
+  (name, numbers) = word.cut(':')
+  part = parts[@part_names.find(name)]
+  (first, last, stride) = selection(numbers else "1/1", part.bulb_count)
+    else fail values.expected("bulbs from 1 to {part.bulb_count}, as N, N-M, N-M/K or N/K", word)
+
+  start = part.first_bulb - @first_bulb
+  if stride == 1 {
+    _ = lit.add_range(start + first - 1, start + last)
+  } else {
+    for taken in 0..=(last - first) / stride { lit.add(start + first - 1 + taken * stride) }
+  }
+}
+
+// Returns the first bulb, the last and the stride. Bulbs are counted from 1.
+fn selection(text: Str, bulb_count: Int) -> (Int, Int, Int)? {
+  (range, stride_text) = text.cut('/')
+  (first_text, last_text) = range.cut('-')
+  first = try first_text.to_int()
+  stride = try (stride_text else "1").to_int()
+  last = if last_text is some(digits) {
+    try digits.to_int()
+  } else if stride_text is none {
+    first
+  } else {
+    bulb_count
+  }
+
+  if 1 <= first <= last <= bulb_count and stride >= 1 { (first, last, stride) } else { none }
+}

@@ -1,0 +1,89 @@
+const head = "limit 100\nlamp red watts=2.5\ndrum d\npanel p drum=d\n"
+const row = head + "bulbs row red 0,0 1,0 2,0 3,0 4,0 5,0\n"
+
+fn complaint(text: Str) -> Text {
+  _ = parse(text) catch e { return "{e.line else 0}: {e.message}" }
+  "accepted"
+}
+
+test "a design's settings and bulbs are read" {
+  read = parse("""
+    \u{feff}limit 60.5  # watts
+    motor 960\r
+
+    lamp লাল watts=2.5 color=ff2010 warm=30 cool=90
+    drum gate frame=200 diameter=120 brush=2 pitch=10
+    panel পদ্ম drum=gate at=100,-50
+      bulbs petal লাল 1.5,2
+      frame petal
+      frame
+    """)
+  expect read.limit == 60_500 and read.motor == 960
+  expect read.lamps == [Lamp { name: "লাল", load: 2500, color: [255, 32, 16], warm: 30, cool: 90 }]
+  drum = read.drums[0]
+  expect (drum.frame_time, drum.diameter, drum.brush, drum.pitch) == (200, 120, 2, 10)
+  expect drum.bulbs.map(bulb => bulb.position) == [Point { x: 101.5, y: -48.0 }]
+  expect drum.panels[0].frames.map(frame => frame.list()) == [[0], []]
+}
+
+fn lit_by(words: Str) -> List<Size> {
+  parse("{row}frame {words}").drums[0].panels[0].frames[0].list()
+}
+
+test "a frame names whole parts, single bulbs, ranges and strides" {
+  expect lit_by("row") == [0, 1, 2, 3, 4, 5]
+  expect lit_by("row:6 row:2 row:2") == [1, 5]
+  expect lit_by("row:2-4") == [1, 2, 3]
+  expect lit_by("row:2/2") == [1, 3, 5]
+  expect lit_by("row:1-4/2") == [0, 2]
+  expect lit_by("row:3/9223372036854775807") == [2]
+}
+
+test "a selection outside its part is refused" {
+  word = each("row:0", "row:7", "row:3-2", "row:1-7", "row:1/0", "row:", "row:-1", "row:x")
+  expect complaint("{row}frame {word}").starts_with("6: expected bulbs from 1 to 6")
+}
+
+test "each panel counts its own bulbs, and a part may take several statements" {
+  second = "panel q drum=d\nbulbs dot red 0,0\nbulbs row red 1,0\nbulbs row red 2,0\nframe row:2"
+  drum = parse("{row}frame\n{second}").drums[0]
+  expect (drum.panels[1].first_bulb, drum.panels[1].bulb_count) == (6, 3)
+  expect drum.panels[1].frames[0].list() == [2]
+  expect drum.parts[2] == Part { name: "row", first_bulb: 7, bulb_count: 2 }
+}
+
+test "a mistake is reported with its line" {
+  expect complaint("") == "0: there's no panel"
+  expect complaint(head) == "4: panel p has no bulbs"
+  expect complaint("{row}panel q drum=d") == "4: panel p has no frames"
+  expect complaint("{row.trim_prefix("limit 100")}frame") == "0: there's no load limit"
+  expect complaint("{row}frame\ndrum spare") == "0: drum spare has no panel"
+  expect complaint("{row}frame leaf") == "6: no part named leaf comes before this"
+  expect complaint("{row}limit 5") == "6: the limit is given twice"
+  expect complaint("{row}bulbs dot red 0,0\nbulbs row red 0,0")
+    == "7: there's already a part named row"
+  expect complaint("frame") == "1: a frame needs a panel before it"
+  expect complaint("drum d frame=1 frame=2") == "1: frame= is given twice"
+  expect complaint("panel p size=2") == "1: expected one of drum= at=, but found \"size=2\""
+}
+
+test "a value out of its range is refused" {
+  line = each(
+    "limit 0",
+    "limit -1",
+    "limit 1.0005",
+    "motor 0",
+    "drum e frame=0",
+    "drum e diameter=10001",
+    "lamp a watts=1 color=fff",
+    "lamp a:b watts=1",
+    "lamp a\u{1b} watts=1",
+    "glow",
+  )
+  expect complaint(line).starts_with("1: expected")
+}
+
+test "a point has to be two finite numbers" {
+  expect complaint("{head}bulbs a red {each("1", "1,", "NaN,0", "0,inf", "1e300,0")}")
+    .starts_with("5: expected")
+}
