@@ -1,7 +1,8 @@
 // Reads a design file, which has one statement on each line. README.md describes them.
 import bitset { BitSet }
 import ./design { Bulb, Design, Drum, Lamp, Milliwatts, Panel, Part, Point, Rpm }
-import ./values { Mistake }
+import ./shapes { Shape }
+import ./values { Mistake, usage }
 
 // There's no line if something is missing from the file as a whole.
 pub data Error { line: Int?, message: Text }
@@ -68,8 +69,6 @@ pub fn parse(text: Str) -> Design {
   }
 }
 
-fn usage(form: Str) -> Mistake { Mistake { message: "write this as: {form}" } }
-
 fn Parser.read(edit self, statement: Statement, edit draft: Draft?) {
   words = statement.words
   match statement.keyword {
@@ -86,20 +85,20 @@ fn Parser.read(edit self, statement: Statement, edit draft: Draft?) {
     "lamp" => @add_lamp(words)
     "drum" => @add_drum(words)
     "panel" => draft = @start_panel(statement.line, words)
-    "bulbs" => {
-      edit panel = draft else fail Mistake { message: "bulbs need a panel before them" }
-      [part, lamp, ..] = words else fail usage("{statement.keyword} PART LAMP ...")
-      points = words[2..].map(word => values.point(word))
-      if points.is_empty() { fail usage("bulbs PART LAMP X,Y ...") }
-      panel.add_bulbs(edit @drums[panel.drum], part, @lamp_names.find(lamp), points)
-    }
     "frame" => {
       edit panel = draft else fail Mistake { message: "a frame needs a panel before it" }
       var lit = BitSet.new()
       for word in words { panel.select(@drums[panel.drum].parts, word, edit lit) }
       panel.frames.push(lit)
     }
-    else => fail values.expected("a statement such as lamp, panel or frame", statement.keyword)
+    else => {
+      shape = Shape.from_name(statement.keyword)
+        else fail values.expected("a statement such as lamp, panel or frame", statement.keyword)
+      edit panel = draft else fail Mistake { message: "bulbs need a panel before them" }
+      [part, lamp, ..] = words else fail shape.usage()
+      points = shape.place(words[2..])
+      panel.add_bulbs(edit @drums[panel.drum], part, @lamp_names.find(lamp), points)
+    }
   }
 }
 

@@ -9,6 +9,8 @@ pub fn expected(what: Str, word: Str) -> Mistake {
   Mistake { message: "expected {what}, but found \"{word}\"" }
 }
 
+pub fn usage(form: Str) -> Mistake { Mistake { message: "write this as: {form}" } }
+
 pub fn load(word: Str) -> Milliwatts {
   if Watts.read(word) is some(watts) and Milliwatts.of(watts.units) is some(value) { return value }
   fail expected("watts from 0.001 to 1000000", word)
@@ -27,6 +29,11 @@ pub fn millimeters(word: Str) -> Millimeters {
 pub fn rpm(word: Str) -> Rpm {
   if word.to_int() is some(n) and Rpm.of(n) is some(value) { return value }
   fail expected("whole turns a minute from 1 to 10000", word)
+}
+
+pub fn bulb_count(word: Str) -> Size {
+  if word.to_int() is some(n) and 1 <= n <= 1_000_000 { return n }
+  fail expected("a count from 1 to 1000000", word)
 }
 
 pub fn number(word: Str) -> F64 {
