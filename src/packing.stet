@@ -1,0 +1,158 @@
+// Splits a group of bulbs by electrical load, into as few circuits as it can.
+//
+// That's bin packing. A group has many bulbs but few different loads, so this works on a count of
+// each load. A greedy split usually meets the lower bound, and a search takes over if it doesn't.
+import ./design { Milliwatts }
+
+// The problem is NP-hard, so a search gives up after this many more tries than it has circuits.
+const usual_effort = 200_000
+
+// How many bulbs there are of each of the problem's loads.
+pub type Counts = List<Int>
+
+// The loads go from the heaviest to the lightest.
+pub data Problem { limit: Milliwatts, loads: List<Milliwatts> }
+  where loads.all(load => load <= limit)
+
+// No split has fewer than `at_least` circuits. That's how many there are, unless a search gave up.
+pub data Packing { circuits: List<Counts>, at_least: Int }
+
+type Outcome = found(List<Counts>) | impossible | gave_up
+
+// A search first tries the fillings that waste no more than their share of the spare capacity,
+// and then the rest.
+type Attempt { filling: Counts, is_thrifty: Bool = true }
+
+pub fn Problem.pack(self, bulbs: Counts, effort: Int = usual_effort) -> Packing {
+  require bulbs.size == @loads.size
+
+  var best = Packing { circuits: @greedy(bulbs), at_least: @lower_bound(bulbs) }
+  var low = best.at_least, target = best.at_least
+  while low < best.circuits.size {
+    match @search(copy bulbs, target, effort) {
+      :found(circuits) => best.circuits = circuits
+      :impossible => (low, best.at_least) = (target + 1, target + 1)
+      :gave_up => low = target + 1
+    }
+
+    target = (low + best.circuits.size) / 2
+  }
+
+  best
+}
+
+fn Problem.load_of(self, bulbs: [Int]) -> Int {
+  var total = 0
+  for kind, load in @loads { total += load * bulbs[kind] }
+  total
+}
+
+// For each load, this ignores the lighter bulbs. Those that are too heavy to share a circuit with
+// that load take one each. A circuit holds only so many of the others, and they can fill it only to
+// a multiple of their common divisor.
+fn Problem.lower_bound(self, bulbs: [Int]) -> Int {
+  var bound = 0
+  for last, lightest in @loads {
+    if bulbs[last] == 0 { continue }
+    var alone = 0, count = 0, total = 0, divisor: Int = lightest
+    for kind, load in @loads[..last + 1] {
+      if load + lightest > @limit {
+        alone += bulbs[kind]
+      } else if bulbs[kind] > 0 {
+        count += bulbs[kind]
+        total += bulbs[kind] * load
+        divisor = divisor.gcd(load)
+      }
+    }
+
+    sharing = max(count.ceil_div(@limit / lightest), total.ceil_div(@limit - @limit % divisor))
+    bound = max(bound, alone + sharing)
+  }
+
+  bound
+}
+
+// Keeps the kinds before `from`, and takes as many as will fit of each of the others in turn.
+fn Problem.top_up(self, edit filling: [Int], from: Int, left: [Int]) {
+  var room: Int = @limit
+  for kind, load in @loads {
+    if kind >= from { filling[kind] = min(left[kind], room / load) }
+    room -= filling[kind] * load
+  }
+}
+
+fn Problem.first_filling(self, left: [Int]) -> Counts {
+  var filling = List.filled(left.size, 0)
+  @top_up(edit filling, 0, left)
+  filling
+}
+
+// First fit decreasing, a circuit at a time.
+fn Problem.greedy(self, take left: Counts) -> List<Counts> {
+  var circuits = List<Counts>()
+  while left.any(count => count > 0) {
+    filling = @first_filling(left)
+    for kind, count in filling { left[kind] -= count }
+    circuits.push(filling)
+  }
+
+  circuits
+}
+
+// Looks for a split into at most `target` circuits, depth first.
+fn Problem.search(self, take left: Counts, target: Int, effort: Int) -> Outcome {
+  var path = List<Attempt>(), attempt = Attempt { filling: @first_filling(left) }
+  var too_few = Map<Counts, Int>()  // The most circuits that have proved too few for these bulbs.
+  for _ in 0..effort + target {
+    if @is_promising(attempt, left, target - path.size) {
+      for kind, count in attempt.filling { left[kind] -= count }
+      if left.all(count => count == 0) {
+        return :found(path.map(each => each.filling) + [attempt.filling])
+      }
+
+      spare = target - path.size - 1
+      if @lower_bound(left) <= spare and (too_few.get(left) else 0) < spare {
+        path.push(replace(edit attempt, Attempt { filling: @first_filling(left) }))
+        continue
+      }
+
+      for kind, count in attempt.filling { left[kind] += count }
+    }
+
+    while not @advance(edit attempt, left) {
+      too_few[left] = target - path.size
+      attempt = path.pop() else return :impossible
+      for kind, count in attempt.filling { left[kind] += count }
+    }
+  }
+
+  :gave_up
+}
+
+// A filling that has room for another bulb is never needed, since adding that bulb can't hurt.
+fn Problem.is_promising(self, attempt: Attempt, left: [Int], circuits: Int) -> Bool {
+  waste = @limit - @load_of(attempt.filling)
+  slack = circuits * @limit - @load_of(left)
+  if waste > slack or attempt.is_thrifty != (waste * circuits <= slack) { return false }
+  for kind, load in @loads {
+    if load <= waste and attempt.filling[kind] < left[kind] { return false }
+  }
+
+  true
+}
+
+// Counts the filling down like an odometer, and returns false when both passes are over. The
+// heaviest bulb that's left has to go somewhere, so every filling has it.
+fn Problem.advance(self, edit attempt: Attempt, left: [Int]) -> Bool {
+  heaviest = left.find_where(count => count > 0) else panic("a search ends when no bulb is left")
+  for kind in reverse heaviest..left.size - 1 {
+    if attempt.filling[kind] > Int(kind == heaviest) {
+      attempt.filling[kind] -= 1
+      @top_up(edit attempt.filling, kind + 1, left)
+      return true
+    }
+  }
+
+  @top_up(edit attempt.filling, 0, left)
+  replace(edit attempt.is_thrifty, false)
+}

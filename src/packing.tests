@@ -1,0 +1,80 @@
+import random
+
+// The plain version tries each bulb in each circuit.
+fn can_place(bulbs: [Int], edit rooms: [Int]) -> Bool {
+  bulb = bulbs.first() else return true
+  for at in 0..rooms.size {
+    if rooms[at] < bulb or rooms[..at].has(rooms[at]) { continue }
+    rooms[at] -= bulb
+    if can_place(bulbs[1..], edit rooms) { return true }
+    rooms[at] += bulb
+  }
+
+  false
+}
+
+fn plain_fewest(problem: Problem, counts: Counts) -> Int {
+  var bulbs = List<Int>(), rooms = List<Int>()
+  for kind, count in counts { bulbs.grow_by(count, problem.loads[kind]) }
+  while not can_place(bulbs, edit rooms) { rooms.push(problem.limit) }
+  rooms.size
+}
+
+fn is_sound(problem: Problem, counts: Counts, packing: Packing) -> Bool {
+  var placed = List.filled(counts.size, 0)
+  for circuit in packing.circuits {
+    var load = 0
+    for kind, count in circuit {
+      placed[kind] += count
+      load += count * problem.loads[kind]
+    }
+
+    if load > problem.limit or circuit.any(count => count < 0) { return false }
+  }
+
+  placed == counts
+}
+
+test "bulbs of one load fill each circuit to the limit" {
+  problem = Problem { limit: 100, loads: [25] }
+  expect problem.pack([8]) == Packing { circuits: [[4], [4]], at_least: 2 }
+  expect problem.pack([9]) == Packing { circuits: [[4], [4], [1]], at_least: 3 }
+}
+
+test "the search saves the circuits that a greedy split wastes" {
+  problem = Problem { limit: 100, loads: [40, 30] }
+  expect problem.greedy([600, 1200]).size == 700
+  expect problem.pack([600, 1200]) == Packing { circuits: List.filled(600, [1, 2]), at_least: 600 }
+}
+
+test "the lower bound sees that some bulbs can't share a circuit" {
+  expect Problem { limit: 150, loads: [100, 60, 5] }.lower_bound([153, 174, 60]) == 153 + 87
+}
+
+test "the search can show that the lower bound is out of reach" {
+  problem = Problem { limit: 10, loads: [4, 3] }
+  expect problem.lower_bound([5, 3]) == 3 and problem.pack([5, 3]).at_least == 4
+}
+
+test "a search that gives up doesn't call its split the best" {
+  packing = Problem { limit: 100, loads: [40, 30] }.pack([2, 4], effort: 0)
+  expect packing.circuits.size == 3 and packing.at_least == 2
+}
+
+test "it needs as few circuits as the plain version" (seed: u64, effort: u8) {
+  var rng = random.new(seed), loads = List<Milliwatts>(), counts = List<Int>(), load = 18
+  for _ in 0..1 + rng.below(4) {
+    load -= 1 + rng.below(4)
+    loads.push(load)
+    counts.push(rng.below(5))
+  }
+
+  problem = Problem { limit: 20 + rng.below(25), loads }
+  fewest = plain_fewest(problem, counts)
+  packing = problem.pack(counts)
+  expect is_sound(problem, counts, packing)
+  expect packing.circuits.size == fewest and packing.at_least == fewest
+
+  hurried = problem.pack(counts, effort)
+  expect is_sound(problem, counts, hurried) and hurried.at_least <= fewest
+}
