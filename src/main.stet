@@ -4,8 +4,9 @@
 import cli
 import io
 import system
-import ./design
 import ./parse
+import ./plan { Plan }
+import ./summary
 
 // Designs the circuits and contact drums for animated bulb pictures.
 type Command =
@@ -16,19 +17,19 @@ Command is cli.Cli
 // Why a run ended early.
 type Stop = bad_design(Text) | bad_argument(Text)
 
-fn load(file: cli.File) -> design.Design {
+fn load(file: cli.File) -> Plan {
   text = io.read_text(file.path()) catch e { fail Stop.bad_argument("{e}") }
-  parse.parse(text) catch e {
+  show = parse.parse(text) catch e {
     place = if e.line is some(line) { "{file.text()}:{line}" } else { "{file.text()}" }
     fail Stop.bad_design("{place}: {e.message}")
   }
+
+  Plan(show) catch e { fail Stop.bad_design("{file.text()}: {e.message}") }
 }
 
 fn run(command: Command) {
   match command {
-    :plan(file) => for drum in load(file).drums {
-      io.write_stdout("Drum {drum.name}: {drum.bulbs.size.with_noun("bulb", "bulbs")}\n")
-    }
+    :plan(file) => io.write_stdout(summary.describe(load(file)))
   }
 }
 

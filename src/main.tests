@@ -22,8 +22,27 @@ fn with_tool(scene: fn()) {
 }
 
 test "plan describes each drum" with scenarios {
+  expected = """
+    Motor at 60 rpm, at most 10 W a circuit
+
+    Drum      gate
+    Size      40 mm across, 60 mm of tracks
+    Turn      6 steps of 500 ms
+    Gears     12 teeth drive 36
+    Panel     blink: 2 frames, 3 times a turn
+    Panel     chase: 3 frames, 2 times a turn
+    Bulbs     5, with 3 timings
+    Circuits  4, the fewest possible
+
+    Circuit  Bulbs  Watts  Steps with power
+    gate:1       2     10  #.#.#.
+    gate:2       1      5  #.#.#.
+    gate:3       1      5  #.##.#
+    gate:4       1      5  .#..#.
+
+    """
   with_tool(() => {
-    expect run_command("plan in") == CommandResult { stdout: "Drum gate: 5 bulbs\n" }
+    expect run_command("plan in") == CommandResult { stdout: expected }
   })
 }
 

@@ -20,7 +20,7 @@ expect_text() {
 
 printf 'limit 9\nlamp a watts=5\ndrum d\npanel p drum=d\nbulbs b a 0,0 9,0\nframe b\n' > in
 expect_exit 0 "$PROGRAM" plan in
-expect_text out '2 bulbs'
+expect_text out '2, the fewest possible'
 
 expect_exit 2 "$PROGRAM" plan missing
 expect_text err 'no such file or folder'

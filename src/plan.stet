@@ -1,0 +1,68 @@
+// Works out everything that has to be built for a design.
+import ./design { Design, Drum, watts_text }
+import ./gears { Train }
+import ./turn
+import ./wiring { Circuit, Wiring }
+
+const ms_per_minute = 60_000
+
+// There's a mechanism for each of the design's drums, in the same order.
+pub type Plan { pub readonly show: Design, pub readonly mechanisms: List<Mechanism> }
+
+pub data Mechanism { steps: Size, train: Train, wiring: Wiring }
+
+pub data Unbuildable { message: Text }
+
+pub fn Plan.new(take show: Design) -> Plan {
+  var mechanisms = List<Mechanism>()
+  for drum in show.drums { mechanisms.push(mechanism_for(show, drum)) }
+  Plan { show, mechanisms }
+}
+
+fn mechanism_for(show: Design, drum: Drum) -> Mechanism {
+  refuse_heavy_bulbs(show, drum)
+  steps = steps_that_fit(drum)
+  Mechanism {
+    steps,
+    train: gears.train_for(show.motor * drum.frame_time * steps, ms_per_minute),
+    wiring: wiring.wire(show, drum, steps),
+  }
+}
+
+fn refuse_heavy_bulbs(show: Design, drum: Drum) {
+  bulb = drum.bulbs.first_where(each => show.lamps[each.lamp].load > show.limit) else return
+  lamp = show.lamps[bulb.lamp]
+  fail Unbuildable {
+    message: "one {lamp.name} bulb takes {watts_text(lamp.load)} W, "
+      + "which is over the limit of {watts_text(show.limit)} W",
+  }
+}
+
+fn steps_that_fit(drum: Drum) -> Size {
+  steps = turn.step_count(drum.panels) else fail Unbuildable {
+    message: "the panels on drum {drum.name} take too long to end together",
+  }
+
+  needed = turn.least_diameter(drum, steps)
+  if F64(drum.diameter) < needed {
+    fail Unbuildable {
+      message: "drum {drum.name} needs {steps.with_noun("step", "steps")} for its panels to end "
+        + "together, and so a diameter of at least {needed.to_fixed(0)} mm",
+    }
+  }
+
+  steps
+}
+
+// How long a step lasts with the gears that were chosen.
+pub fn Mechanism.step_seconds(self, show: Design) -> F64 {
+  60.0 / F64(show.motor) * @train.ratio() / F64(@steps)
+}
+
+// In milliwatts.
+pub fn load_of(show: Design, drum: Drum, circuit: Circuit) -> Int {
+  circuit.bulbs.sum(bulb => Int(show.lamps[drum.bulbs[bulb].lamp].load))
+}
+
+// The label that the plan, the wiring list and the template all use.
+pub fn circuit_name(drum: Drum, track: Int) -> Text { "{drum.name}:{track + 1}" }

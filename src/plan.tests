@@ -1,0 +1,73 @@
+import random
+import ./parse
+
+fn refusal(text: Str) -> Text {
+  _ = Plan(parse.parse(text)) catch Unbuildable(e) { return e.message }
+  "accepted"
+}
+
+fn panels_of(frame_counts: [Int]) -> Text {
+  frame_counts.map(n => "panel p{n} drum=d\nbulbs b a 0,0\n{"frame b\n".repeat(n)}").join("")
+}
+
+test "a bulb may reach the limit, but not pass it" {
+  expect refusal("limit 5\nlamp a watts=5\nlamp unused watts=9\ndrum d\n{panels_of([1])}")
+    == "accepted"
+  expect refusal("limit 5\nlamp a watts=5.001\ndrum d\n{panels_of([1])}")
+    == "one a bulb takes 5.001 W, which is over the limit of 5 W"
+}
+
+test "a drum that's too small for its panels is refused" {
+  head = "limit 5\nlamp a watts=5\ndrum d diameter="
+  expect refusal("{head}183\n{panels_of([11, 13])}") == "accepted"
+  expect refusal("{head}182\n{panels_of([11, 13])}")
+    == "drum d needs 143 steps for its panels to end together, and so a diameter of at least 183 mm"
+  expect refusal("{head}900\n{panels_of(List.filled_by(50, n => n + 1))}")
+    == "the panels on drum d take too long to end together"
+}
+
+// What the artist meant for one bulb, kept apart from anything that the program read.
+type Intent { watts: Int, lit: List<Bool> }
+
+fn random_panel(edit rng: random.Rng, edit intents: List<Intent>) -> Text {
+  var text = "", frames: List<Text> = List.filled(1 + rng.below(5), "frame")
+  for number in 1..=1 + rng.below(each(6, 80)) {
+    watts = 2 + rng.below(3)
+    lit = List.filled_by(frames.size, _ => rng.below(2) == 1)
+    text += "bulbs b w{watts} 0,0\n"
+    for at, edit frame in frames {
+      if lit[at] { frame += " b:{number}" }
+    }
+
+    intents.push(Intent { watts, lit })
+  }
+
+  text + frames.join("\n")
+}
+
+test "a plan does what the artist meant" (seed: u64) {
+  var rng = random.new(seed), intents = List<Intent>()
+  limit = 4 + rng.below(30)
+  var text = "limit {limit}\nlamp w2 watts=2\nlamp w3 watts=3\nlamp w4 watts=4\ndrum d frame=125"
+  for n in 0..1 + rng.below(3) {
+    text += "\npanel p{n} drum=d\n{random_panel(edit rng, edit intents)}"
+  }
+
+  made = Plan(parse.parse(text))
+  mechanism = made.mechanisms[0]
+  var wired = List<Int>()
+  for circuit in mechanism.wiring.circuits {
+    expect 0 < circuit.bulbs.sum(bulb => intents[bulb].watts) <= limit
+    for bulb in circuit.bulbs { wired.push(bulb) }
+    for elapsed in 0..120 {
+      is_on = circuit.strips.any(strip => strip.start <= elapsed % mechanism.steps < strip.end)
+      expect circuit.bulbs.all(bulb => intents[bulb].lit[elapsed % intents[bulb].lit.size] == is_on)
+    }
+  }
+
+  timings = intents.map(intent => List.filled_by(60, step => intent.lit[step % intent.lit.size]))
+  expect mechanism.wiring.timing_count == Set.of(timings).size
+  expect mechanism.wiring.circuits.size == mechanism.wiring.at_least
+  expect wired.sorted() == List.filled_by(intents.size, bulb => bulb)
+  expect mechanism.step_seconds(made.show).is_near(0.125, 0.000125)
+}

@@ -1,0 +1,64 @@
+// Describes a plan for a person to read.
+import unicode
+import ./design { Design, Drum, watts_text }
+import ./plan { Mechanism, Plan }
+import ./strips { Strip }
+
+pub fn describe(made: Plan) -> Text {
+  var text = "Motor at {made.show.motor} rpm, at most {watts_text(made.show.limit)} W a circuit\n"
+  for at, drum in made.show.drums {
+    text += "\n{drum_facts(made.show, drum, made.mechanisms[at])}"
+    text += "\n{circuit_table(made.show, drum, made.mechanisms[at])}"
+  }
+
+  text
+}
+
+fn drum_facts(show: Design, drum: Drum, mechanism: Mechanism) -> Text {
+  wired = mechanism.wiring
+  step_ms = (1000.0 * mechanism.step_seconds(show)).to_fixed(3).without_trailing_zeros()
+  pairs = mechanism.train.pairs.map(pair => "{pair.driver} teeth drive {pair.driven}")
+  var rows: List<List<Text>> = [
+    ["Drum", drum.name],
+    ["Size", "{drum.diameter} mm across, {wired.circuits.size * drum.pitch} mm of tracks"],
+    ["Turn", "{mechanism.steps.with_noun("step", "steps")} of {step_ms} ms"],
+    ["Gears", if pairs.is_empty() { "none, on the motor's shaft" } else { pairs.join(", then ") }],
+  ]
+  for panel in drum.panels {
+    frames = panel.frames.size.with_noun("frame", "frames")
+    plays = (mechanism.steps / panel.frames.size).with_noun("time", "times")
+    rows.push(["Panel", "{panel.name}: {frames}, {plays} a turn"])
+  }
+
+  timings = wired.timing_count.with_noun("timing", "timings")
+  rows.push(["Bulbs", "{drum.bulbs.size.with_commas()}, with {timings}"])
+  rows.push(["Circuits", circuit_count(wired.circuits.size, wired.at_least)])
+  unicode.format_table(rows, [])
+}
+
+fn circuit_count(count: Int, at_least: Int) -> Text {
+  if count == at_least { return "{count.with_commas()}, the fewest possible" }
+  "{count.with_commas()}, the fewest found; at most {count - at_least} could be saved"
+}
+
+expect circuit_count(12, 10) == "12, the fewest found; at most 2 could be saved"
+
+fn circuit_table(show: Design, drum: Drum, mechanism: Mechanism) -> Text {
+  var rows: List<List<Text>> = [["Circuit", "Bulbs", "Watts", "Steps with power"]]
+  for track, circuit in mechanism.wiring.circuits {
+    rows.push([
+      plan.circuit_name(drum, track),
+      "{circuit.bulbs.size}",
+      watts_text(plan.load_of(show, drum, circuit)),
+      timing_chart(circuit.strips, mechanism.steps),
+    ])
+  }
+
+  unicode.format_table(rows, [:left, :right, :right])
+}
+
+fn timing_chart(track: [Strip], steps: Size) -> Text {
+  var chart = List.filled(steps, u8('.'))
+  for strip in track { chart[strip.start..strip.end].fill('#') }
+  chart.utf8_lossy()
+}
