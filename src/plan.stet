@@ -1,32 +1,44 @@
 // Works out everything that has to be built for a design.
+import ./audit
 import ./design { Design, Drum, watts_text }
 import ./gears { Train }
 import ./turn
-import ./wiring { Circuit, Wiring }
+import ./wiring { Wiring }
 
 const ms_per_minute = 60_000
 
 // There's a mechanism for each of the design's drums, in the same order.
 pub type Plan { pub readonly show: Design, pub readonly mechanisms: List<Mechanism> }
+  claim @mechanisms.size == @show.drums.size
+  claim every at, drum in @show.drums { is_right(@show, drum, @mechanisms[at]) }
 
 pub data Mechanism { steps: Size, train: Train, wiring: Wiring }
 
 pub data Unbuildable { message: Text }
 
+spec fn is_right(show: Design, drum: Drum, mechanism: Mechanism) -> Bool {
+  audit.keeps_the_rules(show, drum, mechanism.steps, mechanism.wiring.circuits)
+    and mechanism.steps > 0
+    and every panel in drum.panels { mechanism.steps % panel.frames.size == 0 }
+}
+
 pub fn Plan.new(take show: Design) -> Plan {
+  claim if succeeds { identical(result.show, old show) }
+
   var mechanisms = List<Mechanism>()
   for drum in show.drums { mechanisms.push(mechanism_for(show, drum)) }
   Plan { show, mechanisms }
 }
 
 fn mechanism_for(show: Design, drum: Drum) -> Mechanism {
+  claim if succeeds { is_right(show, drum, result) }
+
   refuse_heavy_bulbs(show, drum)
   steps = steps_that_fit(drum)
-  Mechanism {
-    steps,
-    train: gears.train_for(show.motor * drum.frame_time * steps, ms_per_minute),
-    wiring: wiring.wire(show, drum, steps),
-  }
+  wired = wiring.wire(show, drum, steps)
+  if not audit.passes(show, drum, steps, wired.circuits) { panic("the wiring broke a rule") }
+  train = gears.train_for(show.motor * drum.frame_time * steps, ms_per_minute)
+  Mechanism { steps, train, wiring: wired }
 }
 
 fn refuse_heavy_bulbs(show: Design, drum: Drum) {
@@ -57,11 +69,6 @@ fn steps_that_fit(drum: Drum) -> Size {
 // How long a step lasts with the gears that were chosen.
 pub fn Mechanism.step_seconds(self, show: Design) -> F64 {
   60.0 / F64(show.motor) * @train.ratio() / F64(@steps)
-}
-
-// In milliwatts.
-pub fn load_of(show: Design, drum: Drum, circuit: Circuit) -> Int {
-  circuit.bulbs.sum(bulb => Int(show.lamps[drum.bulbs[bulb].lamp].load))
 }
 
 // The label that the plan, the wiring list and the template all use.

@@ -1,5 +1,6 @@
 // Describes a plan for a person to read.
 import unicode
+import ./audit
 import ./design { Design, Drum, watts_text }
 import ./plan { Mechanism, Plan }
 import ./strips { Strip }
@@ -49,7 +50,7 @@ fn circuit_table(show: Design, drum: Drum, mechanism: Mechanism) -> Text {
     rows.push([
       plan.circuit_name(drum, track),
       "{circuit.bulbs.size}",
-      watts_text(plan.load_of(show, drum, circuit)),
+      watts_text(audit.load_of(show, drum, circuit)),
       timing_chart(circuit.strips, mechanism.steps),
     ])
   }
