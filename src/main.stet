@@ -7,12 +7,19 @@ import system
 import ./parse
 import ./plan { Plan }
 import ./summary
+import ./wiring_list
 
 // Designs the circuits and contact drums for animated bulb pictures.
 type Command =
-  | plan(design: cli.File)  // print the drums, gears and circuits
+  | plan(design: cli.File)            // print the drums, gears and circuits
+  | wiring(design: cli.File, Output)  // write the wiring list, as CSV
+
+data Output {
+  out: cli.File?,  // where to write, in place of standard output
+}
 
 Command is cli.Cli
+Output is cli.Cli { out as "-o --out FILE" }
 
 // Why a run ended early.
 type Stop = bad_design(Text) | bad_argument(Text)
@@ -27,9 +34,22 @@ fn load(file: cli.File) -> Plan {
   Plan(show) catch e { fail Stop.bad_design("{file.text()}: {e.message}") }
 }
 
+fn destination(design: cli.File, out: cli.File?) -> Path? {
+  path = (try out).path()
+  if io.is_same_file(design.path(), path) {
+    fail Stop.bad_argument("the output would overwrite the design")
+  }
+
+  path
+}
+
 fn run(command: Command) {
   match command {
     :plan(file) => io.write_stdout(summary.describe(load(file)))
+    :wiring(file, output) => {
+      made = load(file)
+      io.save_or_print(destination(file, output.out), add => wiring_list.write(made, add))
+    }
   }
 }
 

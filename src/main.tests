@@ -1,5 +1,5 @@
 // These tests run the real main on a simulated machine.
-import server/scenarios { CommandResult, run_command, write_file }
+import server/scenarios { CommandResult, check_all_or_nothing, read_file, run_command, write_file }
 
 const sample = """
   limit 10
@@ -55,5 +55,40 @@ test "a bad design exits with 1, and a bad argument with 2" with scenarios {
       == CommandResult { exit_code: 2, stderr: "lightdrum: \"x\": no such file or folder\n" }
     expect run_command("dance in").exit_code == 2
     expect run_command("--help").stdout.contains("usage")
+  })
+}
+
+test "the wiring list has each bulb under its circuit" with scenarios {
+  with_tool(() => {
+    expect run_command("wiring in -o list") == CommandResult {}
+    printed = run_command("wiring in").stdout
+    expect read_file("list") == printed
+    expect printed.replace("\r\n", "\n").trim_end() == """
+      \u{feff}circuit,circuit_watts,panel,part,bulb,x_mm,y_mm,lamp,watts
+      gate:1,10,blink,eye,1,0.0,0.0,red,5
+      gate:1,10,blink,eye,2,50.0,0.0,red,5
+      gate:2,5,blink,eye,3,100.0,0.0,red,5
+      gate:3,5,chase,row,1,0.0,100.0,red,5
+      gate:4,5,chase,row,2,50.0,100.0,red,5
+      """
+  })
+}
+
+test "an output never replaces the design, and a lost one exits with 3" with scenarios {
+  with_tool(() => {
+    expect run_command("wiring in -o ./in") == CommandResult {
+      exit_code: 2,
+      stderr: "lightdrum: the output would overwrite the design\n",
+    }
+
+    expect read_file("in") == sample
+    expect run_command("wiring in -o nowhere/list").exit_code == 3
+  })
+}
+
+test "whatever fails, a saved list is the old one or the new one" with scenarios {
+  with_tool(() => {
+    write_file("list", "last year's")
+    check_all_or_nothing("wiring in -o list")
   })
 }

@@ -1,0 +1,45 @@
+// The electrician's list, as CSV: a row for each bulb, a circuit at a time.
+import csv
+import ./audit
+import ./design { watts_text }
+import ./plan { Plan }
+
+const header: List<Text> = [
+  "circuit", "circuit_watts", "panel", "part", "bulb", "x_mm", "y_mm", "lamp", "watts",
+]
+
+pub fn write<E>(made: Plan, add: fn([u8]) fails E) {
+  var sheet = csv.Writer.for_people(',')
+  ratings = made.show.lamps.map(lamp => watts_text(lamp.load))
+  add("\u{feff}")  // Without this mark, Excel garbles names in Bengali.
+  sheet.write_row(header)
+  for at, drum in made.show.drums {
+    for track, circuit in made.mechanisms[at].wiring.circuits {
+      name = plan.circuit_name(drum, track)
+      load = watts_text(audit.load_of(made.show, drum, circuit))
+      for index in circuit.bulbs {
+        bulb = drum.bulbs[index]
+        part = drum.parts[bulb.part]
+        sheet.write_cell(name)
+        sheet.write_cell(load)
+        sheet.write_cell(drum.panels[bulb.panel].name)
+        sheet.write_cell(part.name)
+        sheet.write_cell("{index - part.first_bulb + 1}")
+        sheet.write_cell(coordinate(bulb.position.x))
+        sheet.write_cell(coordinate(bulb.position.y))
+        sheet.write_cell(made.show.lamps[bulb.lamp].name)
+        sheet.write_cell(ratings[bulb.lamp])
+        sheet.end_row()
+      }
+
+      add(sheet.take_text())
+    }
+  }
+}
+
+fn coordinate(millimeters: F64) -> Text {
+  text = millimeters.to_fixed(1)
+  if text == "-0.0" { "0.0" } else { text }
+}
+
+expect coordinate(-1e-14) == "0.0" and coordinate(-12.34) == "-12.3"
