@@ -7,12 +7,14 @@ import system
 import ./parse
 import ./plan { Plan }
 import ./summary
+import ./template
 import ./wiring_list
 
 // Designs the circuits and contact drums for animated bulb pictures.
 type Command =
   | plan(design: cli.File)            // print the drums, gears and circuits
   | wiring(design: cli.File, Output)  // write the wiring list, as CSV
+  | strips(design: cli.File, Output)  // draw the strip templates at full size, as SVG
 
 data Output {
   out: cli.File?,  // where to write, in place of standard output
@@ -49,6 +51,10 @@ fn run(command: Command) {
     :wiring(file, output) => {
       made = load(file)
       io.save_or_print(destination(file, output.out), add => wiring_list.write(made, add))
+    }
+    :strips(file, output) => {
+      made = load(file)
+      io.save_or_print(destination(file, output.out), add => template.write(made, add))
     }
   }
 }

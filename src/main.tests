@@ -92,3 +92,9 @@ test "whatever fails, a saved list is the old one or the new one" with scenarios
     check_all_or_nothing("wiring in -o list")
   })
 }
+
+test "strips draws a piece of copper for each run of lit steps" with scenarios {
+  with_tool(() => {
+    expect run_command("strips in").stdout.count("class='copper'") == 11
+  })
+}

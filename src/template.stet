@@ -1,0 +1,135 @@
+// Draws each drum's surface unrolled, at full size, as SVG. One unit is a millimeter.
+import markup
+import ./audit
+import ./design { Design, Drum, watts_text }
+import ./plan { Mechanism, Plan }
+import ./strips { Span }
+import ./turn
+
+const margin = 10.0
+const legend_height = 32.0
+const heading_height = 18.0
+const least_width = 210.0
+
+// The rest of the pitch is left bare, to insulate a track from its neighbors.
+const copper_share = 0.6
+
+// A generous width for one character of a label.
+const letter_width = 3.0
+
+const style: Html = """
+  <style>
+    text \{ font-family: sans-serif; font-size: 3.5px }
+    .heading \{ font-size: 5px; font-weight: bold }
+    .step, .length \{ font-size: 2.5px; text-anchor: middle }
+    .copper \{ fill: #f0b080; stroke: #803808; stroke-width: 0.15 }
+    .edge \{ fill: none; stroke: black; stroke-width: 0.3 }
+    .guide \{ stroke: #a0a0a0; stroke-width: 0.15 }
+  </style>
+  """
+
+const instructions: List<Text> = [
+  "Wrap each outline round its drum, so that its left and right edges meet.",
+  "The brushes must meet the steps in order. Copper that reaches both edges is one strip.",
+]
+
+pub fn write<E>(made: Plan, add: fn([u8]) fails E) {
+  var width = least_width, tops: List<F64> = [legend_height]
+  for at, drum in made.show.drums {
+    labels = letter_width * F64(drum.name.char_count() + 16)
+    width = max(width, 2.0 * margin + max(turn.circumference(drum), 100.0) + labels)
+    tops.push(tops[at] + heading_height + length_of(drum, made.mechanisms[at]) + margin)
+  }
+
+  (across, down) = (mm(width), mm(tops[tops.size - 1]))
+  add(`<svg xmlns="http://www.w3.org/2000/svg" `)
+  add("width=\"{across}mm\" height=\"{down}mm\" viewBox=\"0 0 {across} {down}\">\n")
+  add(lines(legend()))
+  for at, drum in made.show.drums {
+    mechanism = made.mechanisms[at]
+    top = tops[at] + heading_height
+    add(lines(grid(drum, mechanism, top)))
+    for track in 0..mechanism.wiring.circuits.size {
+      add(lines(track_drawing(made.show, drum, mechanism, track, top)))
+    }
+  }
+
+  add("</svg>\n")
+}
+
+fn length_of(drum: Drum, mechanism: Mechanism) -> F64 {
+  F64(mechanism.wiring.circuits.size * drum.pitch)
+}
+
+fn legend() -> List<Html> {
+  [
+    style,
+    "<rect width='100%' height='100%' fill='white'/>",
+    box("edge", margin, margin, 100.0, 3.0),
+    label("note", margin + 103.0, margin + 3.0, "Print at full size: this bar is 100 mm."),
+    label("note", margin, margin + 10.0, instructions[0]),
+    label("note", margin, margin + 15.0, instructions[1]),
+  ]
+}
+
+// The outline of a drum's surface, with its steps ruled and numbered.
+fn grid(drum: Drum, mechanism: Mechanism, top: F64) -> List<Html> {
+  (around, length) = (turn.circumference(drum), length_of(drum, mechanism))
+  title = "{drum.name}: {drum.diameter} mm drum, {drum.brush} mm brushes"
+  var shapes: List<Html> = [label("heading", margin, top - 8.0, title)]
+  step_length = around / F64(mechanism.steps)
+  for step in 0..mechanism.steps {
+    x = margin + F64(step) * step_length
+    shapes.push(upright("guide", x, top, top + length))
+    if step_length >= 6.0 or step % 5 == 0 {
+      shapes.push(label("step", x + step_length / 2.0, top - 1.5, "{step + 1}"))
+    }
+  }
+
+  shapes.push(box("edge", margin, top, around, length))
+  shapes
+}
+
+fn track_drawing(
+  show: Design,
+  drum: Drum,
+  mechanism: Mechanism,
+  track: Int,
+  top: F64,
+) -> List<Html> {
+  circuit = mechanism.wiring.circuits[track]
+  middle = top + (F64(track) + 0.5) * F64(drum.pitch)
+  name = "{plan.circuit_name(drum, track)} ({watts_text(audit.load_of(show, drum, circuit))} W)"
+  var shapes: List<Html> = [
+    label("track", margin + turn.circumference(drum) + 3.0, middle + 1.2, name),
+  ]
+  for span in strips.copper(circuit.strips, drum, mechanism.steps) {
+    shapes.append(piece(span, middle, copper_share * F64(drum.pitch)))
+  }
+
+  shapes
+}
+
+// A piece of copper, marked with its length if there's room.
+fn piece(span: Span, middle: F64, breadth: F64) -> List<Html> {
+  length = span.to - span.from
+  outline = box("copper", margin + span.from, middle - breadth / 2.0, length, breadth)
+  if length < 8.0 or breadth < 3.0 { return [outline] }
+  [outline, label("length", margin + span.from + length / 2.0, middle + 0.9, length.to_fixed(1))]
+}
+
+fn mm(length: F64) -> Text { length.to_fixed(2) }
+
+fn box(kind: Str, x: F64, y: F64, width: F64, height: F64) -> Html {
+  "<rect class='{kind}' x='{mm(x)}' y='{mm(y)}' width='{mm(width)}' height='{mm(height)}'/>"
+}
+
+fn upright(kind: Str, x: F64, top: F64, bottom: F64) -> Html {
+  "<line class='{kind}' x1='{mm(x)}' y1='{mm(top)}' x2='{mm(x)}' y2='{mm(bottom)}'/>"
+}
+
+fn label(kind: Str, x: F64, y: F64, text: Str) -> Html {
+  "<text class='{kind}' x='{mm(x)}' y='{mm(y)}'>{text}</text>"
+}
+
+fn lines(shapes: [Html]) -> Text { shapes.map(shape => "{shape.xml()}\n").join("") }
