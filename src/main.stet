@@ -6,21 +6,33 @@ import io
 import system
 import ./parse
 import ./plan { Plan }
+import ./preview { Camera, Rate, Width }
 import ./summary
 import ./template
 import ./wiring_list
 
 // Designs the circuits and contact drums for animated bulb pictures.
 type Command =
-  | plan(design: cli.File)            // print the drums, gears and circuits
-  | wiring(design: cli.File, Output)  // write the wiring list, as CSV
-  | strips(design: cli.File, Output)  // draw the strip templates at full size, as SVG
+  | plan(design: cli.File)              // print the drums, gears and circuits
+  | wiring(design: cli.File, Output)    // write the wiring list, as CSV
+  | strips(design: cli.File, Output)    // draw the strip templates at full size, as SVG
+  | preview(design: cli.File, Filming)  // film the running panels, as an animated GIF
 
 data Output {
   out: cli.File?,  // where to write, in place of standard output
 }
 
+data Filming {
+  out: cli.File,       // where to write
+  width: Width = 960,  // in pixels
+  rate: Rate = 25,     // pictures a second
+  length: Length?,     // how long to film, such as 10s, in place of one turn of the slowest drum
+}
+
+type Length = Duration where it > 0s, "has to be more than 0s"
+
 Command is cli.Cli
+Filming is cli.Cli { out as "-o --out PATH" }
 Output is cli.Cli { out as "-o --out FILE" }
 
 // Why a run ended early.
@@ -55,6 +67,12 @@ fn run(command: Command) {
     :strips(file, output) => {
       made = load(file)
       io.save_or_print(destination(file, output.out), add => template.write(made, add))
+    }
+    :preview(file, filming) => {
+      made = load(file)
+      camera = Camera(made, filming.width, filming.rate)
+      count = camera.picture_count(filming.length)
+      io.save_or_print(destination(file, filming.out), add => camera.write_film(count, add))
     }
   }
 }

@@ -1,5 +1,7 @@
 // These tests run the real main on a simulated machine.
-import server/scenarios { CommandResult, check_all_or_nothing, read_file, run_command, write_file }
+import server/scenarios {
+  CommandResult, check_all_or_nothing, read_file, read_file_bytes, run_command, write_file,
+}
 
 const sample = """
   limit 10
@@ -96,5 +98,16 @@ test "whatever fails, a saved list is the old one or the new one" with scenarios
 test "strips draws a piece of copper for each run of lit steps" with scenarios {
   with_tool(() => {
     expect run_command("strips in").stdout.count("class='copper'") == 11
+  })
+}
+
+test "preview writes a GIF of the width that's asked for" with scenarios {
+  with_tool(() => {
+    expect run_command("preview in -o film --width 80 --rate 1") == CommandResult {}
+    film = read_file_bytes("film") else panic("it was saved")
+    expect film.starts_with("GIF89a") and film.le16(6) == 80 and film.ends_with(";")
+    for option in ["--width 63", "--rate 30", "--rate 0", "--length 0s"] {
+      expect run_command("preview in -o film {option}").exit_code == 2
+    }
   })
 }
