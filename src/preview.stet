@@ -1,7 +1,8 @@
-// Films the running panels.
+// Films the running panels, with their drums turning below them.
 import parallel
 import ./canvas { Canvas, Glow, Light }
 import ./design { Design, Point }
+import ./drum_view
 import ./gif
 import ./palette
 import ./plan { Plan }
@@ -53,7 +54,9 @@ pub fn Camera.write_film<E>(self, count: Int, add: fn([u8]) fails E) {
 
 fn Camera.gif_header(self) -> List<u8> { gif.header(u16(@view.width), u16(@height())) }
 
-fn Camera.height(self) -> Int { @view.height }
+fn Camera.height(self) -> Int { @view.height + @drums_height() }
+
+fn Camera.drums_height(self) -> Size { @view.width / 9 }
 
 fn Camera.each_picture<E>(self, count: Int, visit: fn(Int, [u8]) fails E) {
   for first in 0..count by batch_size {
@@ -81,7 +84,7 @@ fn Camera.pixels_at(self, seconds: F64) -> List<u32> {
     }
   }
 
-  scene.expose()
+  scene.expose() + drum_view.draw(@made, seconds, @view.width, @drums_height())
 }
 
 // Fits every bulb and its glow into a picture that's no taller than it's wide.
