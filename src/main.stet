@@ -17,6 +17,7 @@ type Command =
   | wiring(design: cli.File, Output)    // write the wiring list, as CSV
   | strips(design: cli.File, Output)    // draw the strip templates at full size, as SVG
   | preview(design: cli.File, Filming)  // film the running panels, as an animated GIF
+  | frames(design: cli.File, Filming)   // save that film's pictures, in a new or empty folder
 
 data Output {
   out: cli.File?,  // where to write, in place of standard output
@@ -57,6 +58,20 @@ fn destination(design: cli.File, out: cli.File?) -> Path? {
   path
 }
 
+// Frames that were left by a longer film would pass for a part of this one.
+fn save_frames(made: Plan, filming: Filming) {
+  folder = filming.out.path()
+  io.make_folders(folder)
+  if not io.list_names(folder).is_empty() {
+    fail Stop.bad_argument("{filming.out.text()} isn't empty")
+  }
+
+  camera = Camera(made, filming.width, filming.rate)
+  camera.write_stills(camera.picture_count(filming.length), (name, still) => {
+    io.save("{folder}/{name}", still, durable: false)
+  })
+}
+
 fn run(command: Command) {
   match command {
     :plan(file) => io.write_stdout(summary.describe(load(file)))
@@ -74,6 +89,7 @@ fn run(command: Command) {
       count = camera.picture_count(filming.length)
       io.save_or_print(destination(file, filming.out), add => camera.write_film(count, add))
     }
+    :frames(file, filming) => save_frames(load(file), filming)
   }
 }
 

@@ -111,3 +111,21 @@ test "preview writes a GIF of the width that's asked for" with scenarios {
     }
   })
 }
+
+test "frames saves the film's pictures one by one, and never among old ones" with scenarios {
+  with_tool(() => {
+    expect run_command("preview in -o film --width 64 --rate 1") == CommandResult {}
+    expect run_command("frames in -o stills --width 64 --rate 1") == CommandResult {}
+    var joined = List<u8>()
+    for number in 1..=3 {
+      still = read_file_bytes("stills/frame-000{number}.gif") else panic("it was saved")
+      header_size = if number == 1 { 0 } else { 32 }
+      joined.extend(still[header_size..still.size - 1])
+    }
+
+    expect read_file_bytes("film") == concat([joined, ";"])
+    expect read_file_bytes("stills/frame-0004.gif") is none
+    expect run_command("frames in -o stills")
+      == CommandResult { exit_code: 2, stderr: "lightdrum: stills isn't empty\n" }
+  })
+}

@@ -52,6 +52,14 @@ pub fn Camera.write_film<E>(self, count: Int, add: fn([u8]) fails E) {
   add(gif.trailer)
 }
 
+// Passes each picture to `save` as a file of its own. The names sort in the order of time.
+pub fn Camera.write_stills<E>(self, count: Int, save: fn(Str, [u8]) fails E) {
+  digits = max("{count}".size, 4)
+  @each_picture(count, (index, picture) => {
+    save("frame-{(index + 1).zero_pad(digits)}.gif", concat([@gif_header(), picture, gif.trailer]))
+  })
+}
+
 fn Camera.gif_header(self) -> List<u8> { gif.header(u16(@view.width), u16(@height())) }
 
 fn Camera.height(self) -> Int { @view.height + @drums_height() }
