@@ -71,3 +71,24 @@ test "a plan does what the artist meant" (seed: u64) {
   expect wired.sorted() == List.filled_by(intents.size, bulb => bulb)
   expect mechanism.step_seconds(made.show).is_near(0.125, 0.000125)
 }
+
+const every_statement = """
+  limit 9
+  motor 60
+  lamp a watts=2.5 color=ff8000 warm=9 cool=9
+  drum d frame=99 diameter=50 brush=2 pitch=9
+  panel p drum=d at=1,2
+  bulbs b a 0,0
+  line c a 4 0,0 9,9
+  curve c a 3 0,0 5,9 9,0
+  arc e a 5 0,0 9 0 360
+  frame b c:2-6/2
+  frame e:3
+  """
+
+test "a damaged design is planned or refused, and never panics" (position: u16, new_byte: u8?) {
+  var input = copy every_statement.bytes
+  at = Int(position) % input.size
+  if new_byte is some(byte) { input[at] = byte } else { input.truncate(at) }
+  _ = refusal(input.utf8_lossy()) catch parse.Error(e) { e.message }
+}
