@@ -49,8 +49,8 @@ fn load(file: cli.File) -> Plan {
   Plan(show) catch e { fail Stop.bad_design("{file.text()}: {e.message}") }
 }
 
-fn destination(design: cli.File, out: cli.File?) -> Path? {
-  path = (try out).path()
+fn destination(design: cli.File, out: Path?) -> Path? {
+  path = try out
   if io.is_same_file(design.path(), path) {
     fail Stop.bad_argument("the output would overwrite the design")
   }
@@ -77,17 +77,17 @@ fn run(command: Command) {
     :plan(file) => io.write_stdout(summary.describe(load(file)))
     :wiring(file, output) => {
       made = load(file)
-      io.save_or_print(destination(file, output.out), add => wiring_list.write(made, add))
+      io.save_or_print(destination(file, output.out?.path()), add => wiring_list.write(made, add))
     }
     :strips(file, output) => {
       made = load(file)
-      io.save_or_print(destination(file, output.out), add => template.write(made, add))
+      io.save_or_print(destination(file, output.out?.path()), add => template.write(made, add))
     }
     :preview(file, filming) => {
       made = load(file)
       camera = Camera(made, filming.width, filming.rate)
       count = camera.picture_count(filming.length)
-      io.save_or_print(destination(file, filming.out), add => camera.write_film(count, add))
+      io.save_or_print(destination(file, filming.out.path()), add => camera.write_film(count, add))
     }
     :frames(file, filming) => save_frames(load(file), filming)
   }

@@ -46,7 +46,7 @@ fn Names.find(self, word: Str) -> Size {
 
 pub fn parse(text: Str) -> Design {
   var parser = Parser {}, draft: Draft? = none
-  for index, line in text.trim_prefix("\u{feff}").lines() {
+  for index, line in text.lines() {
     words = line.cut('#').0.words().list()
     keyword = words.first() else continue
     if keyword == "panel" and draft.take() is some(done) { parser.finish_panel(done) }
