@@ -15,3 +15,22 @@
 4. Panels that share a drum return to their first frames together, and none skips a frame to do so.
 5. There are as few circuits as the animation and the limit allow, or else the plan says how many
    might still be saved.
+
+## Other rules
+- Every circuit has a track, even one that's always lit (a full ring) or never lit (bare wood).
+- A drum is as long as its tracks need. Nothing limits that, and `plan` prints it.
+- A strip is shorter than its steps by half a brush at each end, since a brush conducts as soon as
+  its edge touches. Copper covers 60% of a track's pitch.
+- A design is refused if a bulb is over the limit by itself, if a drum has no panel, if a panel has
+  no bulb or no frame, or if a step is shorter than the brush plus 1 mm.
+- Watts run from 0.001 to 1,000,000, times from 1 to 60,000 ms, a drum's sizes from 1 to 10,000 mm,
+  and the motor from 1 to 10,000 rpm. A shape has up to a million bulbs, and a coordinate is within
+  a billion of 0.
+- A frame lights only bulbs that were placed above it in the file.
+- A closed line or curve, or a full circle, has one bulb where its ends meet.
+- Gears have 12 to 96 teeth. If they can't give the frame time exactly, `plan` and the preview use
+  the time that they do give. Panels on different drums aren't kept in step.
+- A film starts with every drum at its first step, and its bulbs as warm as after many turns. It
+  lasts for one turn of the slowest drum unless it's given a length, so another drum may jump when
+  it loops.
+- `-o` replaces a file, but never the design. `frames` refuses a folder that has anything in it.
