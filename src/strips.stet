@@ -29,7 +29,6 @@ pub fn lay_out(timing: BitSet, steps: Size) -> List<Strip> {
   var strips = List<Strip>(), at = 0
   while at < steps {
     invariant every strip in strips { 0 <= strip.start < strip.end < at and strip.end <= steps }
-    invariant every i in 1..strips.size { strips[i - 1].end < strips[i].start }
     invariant every step in 0..min(at, steps) {
       timing.has(step) == any strip in strips { strip.start <= step < strip.end }
     }

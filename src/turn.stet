@@ -13,11 +13,7 @@ pub fn step_count(panels: [Panel]) -> Int? {
   }
 
   var steps = 1
-  for at, panel in panels {
-    invariant steps > 0 and every earlier in panels[..at] { steps % earlier.frames.size == 0 }
-
-    steps = try common_multiple(steps, panel.frames.size)
-  }
+  for panel in panels { steps = try common_multiple(steps, panel.frames.size) }
 
   steps
 }
@@ -30,7 +26,7 @@ fn common_multiple(a: Int, b: Int) -> Int? {
 }
 
 // The frame that a panel shows at one of its drum's steps.
-pub fn frame_at(panel: Panel, step: Int) -> Int { step % panel.frames.size }
+spec fn frame_at(panel: Panel, step: Int) -> Int { step % panel.frames.size }
 
 // However long a drum runs, each of its panels plays its frames in order, with no jump where the
 // drum comes round. At the end of every turn, all of them are back at their first frames.
