@@ -1,5 +1,4 @@
 // Adds up the light of glowing bulbs, and exposes it as a camera would.
-import arrays
 
 // A glow is prepared at this many offsets within a pixel, each way, so that curves stay smooth.
 const phases = 4
@@ -120,7 +119,9 @@ fn tone(index: Int) -> u8 {
 }
 
 // The light of a fully lit bulb of this color.
-pub fn tint(color: [u8; 3]) -> Light { arrays.map(color, level => (F32(level) / 255.0).pow(2.2)) }
+pub fn tint(color: [u8; 3]) -> Light { [energy(color[0]), energy(color[1]), energy(color[2])] }
+
+fn energy(level: u8) -> F32 { (F32(level) / 255.0).pow(2.2) }
 
 // A cooling filament loses its blue first and its red last. Cold glass still shows faintly.
 pub fn light_of(full: Light, heat: F32) -> Light {
