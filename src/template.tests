@@ -1,17 +1,21 @@
 import ./parse
+import ./samples
+
+fn svg_of(made: Plan) -> Text {
+  var svg = List<u8>()
+  write(made, bytes => svg.extend(bytes))
+  svg.utf8_lossy()
+}
 
 fn drawn(drum_name: Str, frames: Str) -> Text {
-  made = Plan(parse.parse("""
+  svg_of(Plan(parse.parse("""
     limit 5
     lamp a watts=5
     drum {drum_name} diameter=100 brush=4 pitch=10
     panel p drum={drum_name}
     bulbs b a 0,0
     {frames}
-    """))
-  var svg = List<u8>()
-  write(made, bytes => svg.extend(bytes))
-  svg.utf8_lossy()
+    """)))
 }
 
 // The drum is 314.16 mm round, so a step is 62.83 mm.
@@ -27,4 +31,47 @@ test "copper is drawn at full size, less half a brush at each free end" {
 
 test "a name can't break the drawing" {
   expect drawn("<a&b>", "frame b").contains(">&lt;a&amp;b&gt;:1 (5 W)</text>")
+}
+
+fn shapes_of(svg: Str, kinds: [Str]) -> Text {
+  svg.lines().filter(line => kinds.any(kind => line.contains("class='{kind}'"))).join("\n")
+}
+
+// The drums are 62.83, 188.50 and 94.25 mm round.
+test "each drum has its own place on the page, and each circuit its own track" {
+  svg = svg_of(samples.three_drums())
+  expect svg.contains(`width="268.50mm" height="200.00mm" viewBox="0 0 268.50 200.00"`)
+  expect shapes_of(svg, ["heading", "edge", "track", "copper"]) == """
+    <rect class='edge' x='10.00' y='10.00' width='100.00' height='3.00'/>
+    <text class='heading' x='10.00' y='42.00'>quick: 20 mm drum, 2 mm brushes</text>
+    <rect class='edge' x='10.00' y='50.00' width='62.83' height='20.00'/>
+    <text class='track' x='75.83' y='56.20'>quick:1 (5 W)</text>
+    <rect class='copper' x='11.00' y='52.00' width='29.42' height='6.00'/>
+    <text class='track' x='75.83' y='66.20'>quick:2 (5 W)</text>
+    <rect class='copper' x='42.42' y='62.00' width='29.42' height='6.00'/>
+    <text class='heading' x='10.00' y='90.00'>slow: 60 mm drum, 4 mm brushes</text>
+    <rect class='edge' x='10.00' y='98.00' width='188.50' height='60.00'/>
+    <text class='track' x='201.50' y='109.20'>slow:1 (7.5 W)</text>
+    <rect class='copper' x='10.00' y='102.00' width='60.83' height='12.00'/>
+    <rect class='copper' x='137.66' y='102.00' width='60.83' height='12.00'/>
+    <text class='track' x='201.50' y='129.20'>slow:2 (7.5 W)</text>
+    <rect class='copper' x='10.00' y='122.00' width='60.83' height='12.00'/>
+    <rect class='copper' x='137.66' y='122.00' width='60.83' height='12.00'/>
+    <text class='track' x='201.50' y='149.20'>slow:3 (5 W)</text>
+    <rect class='copper' x='74.83' y='142.00' width='121.66' height='12.00'/>
+    <text class='heading' x='10.00' y='178.00'>steady: 30 mm drum, 1 mm brushes</text>
+    <rect class='edge' x='10.00' y='186.00' width='94.25' height='4.00'/>
+    <text class='track' x='107.25' y='189.20'>steady:1 (7.5 W)</text>
+    <rect class='copper' x='10.00' y='186.80' width='94.25' height='2.40'/>
+    """
+}
+
+test "the steps are ruled and numbered, and copper is marked with its length" {
+  expect shapes_of(drawn("d", "frame\nframe b"), ["guide", "step", "length"]) == """
+    <line class='guide' x1='10.00' y1='50.00' x2='10.00' y2='60.00'/>
+    <text class='step' x='88.54' y='48.50'>1</text>
+    <line class='guide' x1='167.08' y1='50.00' x2='167.08' y2='60.00'/>
+    <text class='step' x='245.62' y='48.50'>2</text>
+    <text class='length' x='245.62' y='55.90'>153.1</text>
+    """
 }

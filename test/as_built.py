@@ -9,9 +9,15 @@ import random
 import subprocess
 import xml.etree.ElementTree as xml
 
-LIMIT, DIAMETER, BRUSH = 300, 400, 3
+Drum = collections.namedtuple("Drum", "frame_counts diameter brush pitch")
+Box = collections.namedtuple("Box", "x y width height")
+
+LIMIT = 300
 LAMPS = {"small": 2, "medium": 2.5, "large": 7}
-DRUMS = {"east": [4, 6, 8, 12, 24], "west": [3, 5, 7, 15, 1]}
+DRUMS = {
+    "east": Drum([4, 6, 8, 12, 24], diameter=400, brush=3, pitch=15),
+    "west": Drum([3, 5, 7, 15, 1], diameter=450, brush=6, pitch=8),
+}
 PARTS, PART_SIZE = 50, 200  # Ten panels of these make 100,000 bulbs.
 
 
@@ -20,8 +26,8 @@ def draw():
     rng = random.Random(1)
     lines = [f"limit {LIMIT}"] + [f"lamp {name} watts={watts}" for name, watts in LAMPS.items()]
     drawn = {}
-    for row, (drum, frame_counts) in enumerate(DRUMS.items()):
-        lines.append(f"drum {drum} diameter={DIAMETER} brush={BRUSH}")
+    for row, (drum, (frame_counts, diameter, brush, pitch)) in enumerate(DRUMS.items()):
+        lines.append(f"drum {drum} diameter={diameter} brush={brush} pitch={pitch}")
         for column, count in enumerate(frame_counts):
             panel = f"{drum}{count}"
             lines.append(f"panel {panel} drum={drum} at={column * 7000},{row * 6000}")
@@ -47,23 +53,49 @@ def run(command, *options):
 
 
 def read_copper():
-    """Returns each circuit's pieces of copper, in millimeters from its drum's seam."""
+    """Returns the copper that passes under each circuit's brush, in millimeters from its drum's
+    seam. This goes by where things are on the page, and never by their order in the file."""
+    page = xml.fromstring(run("strips"))
+
+    def boxes(kind):
+        shapes = page.findall(f"*[@class='{kind}']")
+        return [Box(*(float(shape.get(side)) for side in Box._fields)) for shape in shapes]
+
+    ruler, *outlines = sorted(boxes("edge"), key=lambda box: box.y)
+    assert ruler.width == 100 and len(outlines) == len(DRUMS)
+    for above, below in zip([ruler] + outlines, outlines):
+        assert above.y + above.height < below.y, "two outlines overlap"
+    _, _, width, height = page.get("viewBox").split()
+    assert (page.get("width"), page.get("height")) == (f"{width}mm", f"{height}mm")
+    assert all(x + w < float(width) and y + h < float(height) for x, y, w, h in outlines)
+
+    def track_at(y):
+        """Returns the drum, its outline and the number of the track at this height."""
+        [(name, outline)] = [
+            (name, box) for name, box in zip(DRUMS, outlines) if box.y < y < box.y + box.height
+        ]
+        return name, outline, int((y - outline.y) / DRUMS[name].pitch)
+
     copper = {}
-    for shape in xml.fromstring(run("strips")):
-        if shape.get("class") == "edge":
-            seam = float(shape.get("x"))
-        elif shape.get("class") == "track":
-            pieces = copper[shape.text.split()[0]] = []
-        elif shape.get("class") == "copper":
-            start = float(shape.get("x")) - seam
-            pieces.append((start, start + float(shape.get("width"))))
+    for label in page.findall("*[@class='track']"):
+        name, outline, track = track_at(float(label.get("y")))
+        assert abs(outline.width - math.pi * DRUMS[name].diameter) < 0.01
+        assert label.text.split()[0] == f"{name}:{track + 1}", f"{label.text} is misplaced"
+        copper[f"{name}:{track + 1}"] = []
+    for piece in boxes("copper"):
+        name, outline, track = track_at(piece.y)
+        pitch = DRUMS[name].pitch
+        assert abs(piece.y - outline.y - (track + 0.2) * pitch) < 0.01, "copper is off its track"
+        assert abs(piece.height - 0.6 * pitch) < 0.01
+        start = piece.x - outline.x
+        copper[f"{name}:{track + 1}"].append((start, start + piece.width))
     return copper
 
 
-def conducts(pieces, turn):
-    around = math.pi * DIAMETER
+def conducts(drum, pieces, turn):
+    around = math.pi * drum.diameter
     return any(
-        start - BRUSH / 2 < (turn + lap) * around < end + BRUSH / 2
+        start - drum.brush / 2 < (turn + lap) * around < end + drum.brush / 2
         for start, end in pieces
         for lap in (-1, 0, 1)
     )
@@ -80,11 +112,12 @@ copper = read_copper()
 assert copper.keys() == circuits.keys()
 for name, bulbs in circuits.items():
     assert sum(watts for watts, _ in bulbs) <= LIMIT, f"{name} is overloaded"
-    steps = math.lcm(*DRUMS[name.split(":")[0]])
+    drum = DRUMS[name.split(":")[0]]
+    steps = math.lcm(*drum.frame_counts)
     for lit in {lit for _, lit in bulbs}:
         for step in range(steps):
             for moment in (0.01, 0.5, 0.99):
-                is_on = conducts(copper[name], (step + moment) / steps)
+                is_on = conducts(drum, copper[name], (step + moment) / steps)
                 assert is_on == lit[step % len(lit)], f"{name} is wrong at step {step}"
 
 run("preview", "-o", "street.gif", "--length", "1s")
