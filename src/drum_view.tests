@@ -1,4 +1,5 @@
 import ./parse
+import ./samples
 
 const sample = """
   limit 5
@@ -22,6 +23,19 @@ test "a brush shines while it's on copper" {
   expect brushes(1.5) == (steel, spark)
   expect brushes(2.5) == (steel, steel)
   expect brushes(3.5) == (spark, steel)
+}
+
+test "each drum turns at its own speed, in its own share of the picture" {
+  tick = each(0..60)  // These are tenths of a second.
+  axles = draw(samples.three_drums(), 0.1 * F64(tick) + 0.05, 120, 10)[5 * 120..6 * 120]
+  expect [13, 27, 50, 60, 69, 100].map(x => if axles[x] == spark { "*" } else { "." }).join("")
+    == ["*.", ".*"][tick / 3 % 2] + ["**.", "..*", "***"][tick / 10 % 3] + "*"
+}
+
+test "the copper that's about to come is above the brush, and what has passed is below it" {
+  pixels = draw(Plan(parse.parse(sample)), 0.99, 40, 10)
+  is_copper = [(13, 3), (13, 7), (27, 3), (27, 7)].map(((x, y)) => pixels[y * 40 + x] > wood)
+  expect is_copper == [false, true, true, false]
 }
 
 expect shade(0xff_80_02, 1.0) == 0xff_80_02 and shade(0xff_80_02, 0.5) == 0x7f_40_01

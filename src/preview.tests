@@ -1,4 +1,5 @@
 import ./parse
+import ./samples
 
 fn two_bulbs(first: Str, second: Str) -> Plan {
   Plan(parse.parse("""
@@ -40,4 +41,53 @@ test "a film lasts for one turn, unless it's given a length" {
   camera = Camera(made, 64, 25)
   expect camera.picture_count(none) == 50
   expect camera.picture_count(3s) == 75 and camera.picture_count(1ms) == 1
+}
+
+test "with several drums, it lasts for a turn of the slowest" {
+  made = samples.three_drums()
+  expect Camera(made, 64, 10).picture_count(none) == 30
+}
+
+// Shows each of the three drums' bulbs as its color, or as a dot if it's dark.
+fn lit_bulbs(seconds: F64) -> Text {
+  made = samples.three_drums()
+  pixels = Camera(made, 64, 25).pixels_at(seconds)
+  places = [(8, 8), (32, 8), (8, 56), (32, 56), (56, 56), (56, 8)]
+  places
+    .map(((x, y)) => match pixels[y * 64 + x].be_bytes() {
+      [_, 200..=255, 0..=30, _] => "R"
+      [_, 0..=30, 200..=255, _] => "G"
+      [_, 0..=30, 0..=30, _] => "."
+      else => "?"
+    })
+    .join("")
+}
+
+test "each bulb follows its own drum" {
+  tick = each(0..60)  // These are tenths of a second.
+  expect lit_bulbs(0.1 * F64(tick) + 0.05)
+    == ["R.", ".R"][tick / 3 % 2] + ["GG.", "..R", "GGR"][tick / 10 % 3] + "G"
+}
+
+fn three_drums_below(seconds: F64) -> List<u32> {
+  made = samples.three_drums()
+  copy Camera(made, 90, 25).pixels_at(seconds).last_items(90 * 10)
+}
+
+test "the drums below the panels are shown at the same moment" {
+  seconds = each(0.4, 1.3)
+  expect three_drums_below(seconds) == drum_view.draw(samples.three_drums(), seconds, 90, 10)
+}
+
+test "every picture shows its own moment, through several batches" {
+  made = samples.three_drums()
+  camera = Camera(made, 64, 25)
+  var taken = 0
+  camera.each_picture(2 * batch_size + 1, (index, picture) => {
+    expect index == taken
+    expect picture == gif.picture(64, 71, palette.reduce(camera.pixels_at(F64(taken) / 25.0)), 4)
+    taken += 1
+  })
+
+  expect taken == 2 * batch_size + 1
 }
