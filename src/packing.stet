@@ -2,6 +2,8 @@
 //
 // That's bin packing. A group has many bulbs but few different loads, so this works on a count of
 // each load. A greedy split usually meets the lower bound, and a search takes over if it doesn't.
+part bound_proof
+
 import ./design { Milliwatts }
 
 // The problem is NP-hard, so a search gives up after this many more tries than it has circuits.
@@ -13,6 +15,7 @@ pub type Counts = List<Int>
 // The loads go from the heaviest to the lightest.
 pub data Problem { limit: Milliwatts, loads: List<Milliwatts> }
   where loads.all(load => load <= limit)
+    and every kind in 1..loads.size { loads[kind - 1] >= loads[kind] }
 
 // No split has fewer than `at_least` circuits. That's how many there are, unless a search gave up.
 pub data Packing { circuits: List<Counts>, at_least: Int }
@@ -22,6 +25,36 @@ type Outcome = found(List<Counts>) | impossible | gave_up
 // A search first tries the fillings that waste no more than their share of the spare capacity,
 // and then the rest.
 type Attempt { filling: Counts, is_thrifty: Bool = true }
+
+spec fn count_at(counts: [Int], kind: Int) -> Int { counts.get(kind) else 0 }
+
+// Adds up the first `kinds` kinds of bulb, given a weight for each kind.
+spec fn weigh(weights: [Int], counts: [Int], kinds: Int) -> Int {
+  if kinds <= 0 { return 0 }
+  weigh(weights, counts, kinds - 1) + count_at(weights, kinds - 1) * count_at(counts, kinds - 1)
+}
+
+spec fn Problem.is_counts(self, counts: [Int]) -> Bool {
+  counts.size == @loads.size and every count in counts { count >= 0 }
+}
+
+spec fn Problem.fits(self, circuit: [Int]) -> Bool {
+  @is_counts(circuit) and weigh(@loads, circuit, @loads.size) <= @limit
+}
+
+// No circuit is overloaded, and there's a place for every bulb.
+spec fn Problem.holds(self, circuits: [Counts], bulbs: [Int]) -> Bool {
+  (every circuit in circuits { @fits(circuit) })
+    and every kind, count in bulbs { circuits.sum(each => count_at(each, kind)) >= count }
+}
+
+// No split of these bulbs, however it's found, has fewer circuits than `fewest`.
+spec fn Problem.needs(self, bulbs: [Int], fewest: Int) -> Bool {
+  opaque
+  every circuits: List<Counts> {
+    if @holds(circuits, bulbs) { circuits.size >= fewest }
+  }
+}
 
 pub fn Problem.pack(self, bulbs: Counts, effort: Int = usual_effort) -> Packing {
   require bulbs.size == @loads.size
@@ -47,29 +80,45 @@ fn Problem.load_of(self, bulbs: [Int]) -> Int {
   total
 }
 
-// For each load, this ignores the lighter bulbs. Those that are too heavy to share a circuit with
-// that load take one each. A circuit holds only so many of the others, and they can fill it only to
-// a multiple of their common divisor.
 fn Problem.lower_bound(self, bulbs: [Int]) -> Int {
-  var bound = 0
-  for last, lightest in @loads {
-    if bulbs[last] == 0 { continue }
-    var alone = 0, count = 0, total = 0, divisor: Int = lightest
-    for kind, load in @loads[..last + 1] {
-      if load + lightest > @limit {
-        alone += bulbs[kind]
-      } else if bulbs[kind] > 0 {
-        count += bulbs[kind]
-        total += bulbs[kind] * load
-        divisor = divisor.gcd(load)
-      }
-    }
+  claim if @is_counts(bulbs) { @needs(bulbs, result) }
 
-    sharing = max(count.ceil_div(@limit / lightest), total.ceil_div(@limit - @limit % divisor))
-    bound = max(bound, alone + sharing)
+  var bound = 0
+  for last in 0..@loads.size {
+    invariant if @is_counts(bulbs) { @needs(bulbs, bound) }
+
+    if bulbs[last] != 0 { bound = max(bound, @bound_down_to(bulbs, last)) }
   }
 
   bound
+}
+
+// This ignores the bulbs that are lighter than kind `last`. Those that are too heavy to share a
+// circuit with that kind take one each. A circuit holds only so many of the others, and they can
+// fill it only to a multiple of their common divisor.
+fn Problem.bound_down_to(self, bulbs: [Int], last: Int) -> Int {
+  claim if @is_counts(bulbs) { @needs(bulbs, result) }
+
+  lightest = @loads[last]
+  var alone = 0, count = 0, total = 0, divisor: Int = lightest
+  for kind, load in @loads[..last + 1] {
+    invariant alone == weigh(@loners(last), bulbs, kind)
+    invariant count == weigh(@sharers(bulbs, last), bulbs, kind)
+    invariant total == weigh(@shared_loads(bulbs, last), bulbs, kind)
+    invariant 0 < divisor <= lightest and divides(divisor, @shared_loads(bulbs, last), kind)
+
+    if load + lightest > @limit {
+      alone += bulbs[kind]
+    } else if bulbs[kind] > 0 {
+      count += bulbs[kind]
+      total += bulbs[kind] * load
+      divisor = divisor.gcd(load)
+    }
+  }
+
+  sharing = max(count.ceil_div(@limit / lightest), total.ceil_div(@limit - @limit % divisor))
+  proof bound_holds(self, bulbs, last, divisor, alone + sharing)
+  alone + sharing
 }
 
 // Keeps the kinds before `from`, and takes as many as will fit of each of the others in turn.
