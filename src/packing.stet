@@ -2,7 +2,7 @@
 //
 // That's bin packing. A group has many bulbs but few different loads, so this works on a count of
 // each load. A greedy split usually meets the lower bound, and a search takes over if it doesn't.
-part bound_proof
+part bound_proof, search_proof
 
 import ./design { Milliwatts }
 
@@ -57,11 +57,14 @@ spec fn Problem.needs(self, bulbs: [Int], fewest: Int) -> Bool {
 }
 
 pub fn Problem.pack(self, bulbs: Counts, effort: Int = usual_effort) -> Packing {
-  require bulbs.size == @loads.size
+  require bulbs.size == @loads.size, bulbs.all(count => count >= 0)
+  claim @needs(bulbs, result.at_least)
 
   var best = Packing { circuits: @greedy(bulbs), at_least: @lower_bound(bulbs) }
   var low = best.at_least, target = best.at_least
   while low < best.circuits.size {
+    invariant @needs(bulbs, best.at_least)
+
     match @search(copy bulbs, target, effort) {
       :found(circuits) => best.circuits = circuits
       :impossible => (low, best.at_least) = (target + 1, target + 1)
@@ -75,8 +78,15 @@ pub fn Problem.pack(self, bulbs: Counts, effort: Int = usual_effort) -> Packing 
 }
 
 fn Problem.load_of(self, bulbs: [Int]) -> Int {
+  claim result == weigh(@loads, bulbs, @loads.size)
+
   var total = 0
-  for kind, load in @loads { total += load * bulbs[kind] }
+  for kind, load in @loads {
+    invariant total == weigh(@loads, bulbs, kind)
+
+    total += load * bulbs[kind]
+  }
+
   total
 }
 
@@ -123,16 +133,33 @@ fn Problem.bound_down_to(self, bulbs: [Int], last: Int) -> Int {
 
 // Keeps the kinds before `from`, and takes as many as will fit of each of the others in turn.
 fn Problem.top_up(self, edit filling: [Int], from: Int, left: [Int]) {
+  claim if @can_start(old filling, from, left) {
+    @is_topped_up(filling, from, @loads.size, left) and @can_start(filling, @loads.size, left)
+  }
+
+  claim every kind in 0..from { count_at(filling, kind) == count_at(old filling, kind) }
+
+  spec is_valid = @can_start(filling, from, left)
   var room: Int = @limit
   for kind, load in @loads {
+    invariant every kept in 0..from { count_at(filling, kept) == count_at(old filling, kept) }
+    invariant room == @limit - weigh(@loads, filling, kind)
+    invariant if is_valid { @can_start(filling, max(from, kind), left) }
+    invariant if is_valid { @is_topped_up(filling, from, kind, left) }
+
+    spec before = filling
     if kind >= from { filling[kind] = min(left[kind], room / load) }
+    proof same_start(@loads, before, filling, max(from, kind))
     room -= filling[kind] * load
   }
 }
 
 fn Problem.first_filling(self, left: [Int]) -> Counts {
+  claim if @is_counts(left) { @is_first(result, left) }
+
   var filling = List.filled(left.size, 0)
   @top_up(edit filling, 0, left)
+  proof if @is_counts(left) { none_is_above(self, filling, 0, left) }
   filling
 }
 
@@ -141,7 +168,7 @@ fn Problem.greedy(self, take left: Counts) -> List<Counts> {
   var circuits = List<Counts>()
   while left.any(count => count > 0) {
     filling = @first_filling(left)
-    for kind, count in filling { left[kind] -= count }
+    take_out(edit left, filling)
     circuits.push(filling)
   }
 
@@ -150,38 +177,78 @@ fn Problem.greedy(self, take left: Counts) -> List<Counts> {
 
 // Looks for a split into at most `target` circuits, depth first.
 fn Problem.search(self, take left: Counts, target: Int, effort: Int) -> Outcome {
+  proved require @is_counts(left)
+  claim if result is :impossible { @needs(old left, target + 1) }
+
+  spec bulbs = left
   var path = List<Attempt>(), attempt = Attempt { filling: @first_filling(left) }
   var too_few = Map<Counts, Int>()  // The most circuits that have proved too few for these bulbs.
+  proof starts_open(self, attempt, left, target - path.size)
   for _ in 0..effort + target {
+    invariant @leads_to(path, left, bulbs, target) and @is_remembered(too_few)
+    invariant @is_open(attempt, left, target - path.size)
+
+    spec here = left
     if @is_promising(attempt, left, target - path.size) {
-      for kind, count in attempt.filling { left[kind] -= count }
+      take_out(edit left, attempt.filling)
+      proof put_back_undoes(here, attempt.filling)
       if left.all(count => count == 0) {
         return :found(path.map(each => each.filling) + [attempt.filling])
       }
 
+      prove @is_counts(left)
       spare = target - path.size - 1
       if @lower_bound(left) <= spare and (too_few.get(left) else 0) < spare {
+        proof goes_deeper(self, path, attempt, here, bulbs, target)
         path.push(replace(edit attempt, Attempt { filling: @first_filling(left) }))
+        proof starts_open(self, attempt, left, target - path.size)
         continue
       }
 
-      for kind, count in attempt.filling { left[kind] += count }
+      proof needs_one(self, left)
+      prove @needs(left, spare + 1)
+      put_back(edit left, attempt.filling)
+      prove left == here
+      prove @has_failed(attempt, left, target - path.size)
     }
 
     while not @advance(edit attempt, left) {
+      invariant @leads_to(path, left, bulbs, target) and @is_remembered(too_few)
+      invariant @is_open(attempt, left, target - path.size)
+      invariant @has_failed(attempt, left, target - path.size)
+
+      prove @needs(left, target - path.size + 1)
+      proof backs_up(self, path, left, bulbs, target)
       too_few[left] = target - path.size
       attempt = path.pop() else return :impossible
-      for kind, count in attempt.filling { left[kind] += count }
+      put_back(edit left, attempt.filling)
     }
+
+    prove @is_open(attempt, left, target - path.size)
   }
 
   :gave_up
 }
 
+fn take_out(edit left: [Int], filling: [Int]) {
+  claim left == minus(old left, filling)
+
+  for kind, count in filling { left[kind] -= count }
+}
+
+fn put_back(edit left: [Int], filling: [Int]) {
+  claim left == plus(old left, filling)
+
+  for kind, count in filling { left[kind] += count }
+}
+
 // A filling that has room for another bulb is never needed, since adding that bulb can't hurt.
 fn Problem.is_promising(self, attempt: Attempt, left: [Int], circuits: Int) -> Bool {
+  claim result or @has_failed(attempt, left, circuits)
+
   waste = @limit - @load_of(attempt.filling)
   slack = circuits * @limit - @load_of(left)
+  proof wastes_too_much(self, attempt.filling, left, circuits)
   if waste > slack or attempt.is_thrifty != (waste * circuits <= slack) { return false }
   for kind, load in @loads {
     if load <= waste and attempt.filling[kind] < left[kind] { return false }
@@ -193,15 +260,30 @@ fn Problem.is_promising(self, attempt: Attempt, left: [Int], circuits: Int) -> B
 // Counts the filling down like an odometer, and returns false when both passes are over. The
 // heaviest bulb that's left has to go somewhere, so every filling has it.
 fn Problem.advance(self, edit attempt: Attempt, left: [Int]) -> Bool {
+  proved require @can_start(attempt.filling, @loads.size, left)
+  claim every circuits: Int {
+    if @is_open(old attempt, left, circuits) and @has_failed(old attempt, left, circuits) {
+      if result { @is_open(attempt, left, circuits) } else { @needs(left, circuits + 1) }
+    }
+  }
+
   heaviest = left.find_where(count => count > 0) else panic("a search ends when no bulb is left")
   for kind in reverse heaviest..left.size - 1 {
+    invariant identical(attempt, old attempt)
+    invariant every later in kind..left.size - 1 {
+      attempt.filling[later] <= Int(later == heaviest)
+    }
+
     if attempt.filling[kind] > Int(kind == heaviest) {
       attempt.filling[kind] -= 1
+      proof can_restart(self, (old attempt).filling, attempt.filling, kind, left)
       @top_up(edit attempt.filling, kind + 1, left)
+      proof counts_down(self, old attempt, attempt, left, heaviest, kind)
       return true
     }
   }
 
   @top_up(edit attempt.filling, 0, left)
+  proof pass_ends(self, old attempt, Attempt { ..attempt, is_thrifty: false }, left, heaviest)
   replace(edit attempt.is_thrifty, false)
 }
