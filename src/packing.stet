@@ -48,6 +48,12 @@ spec fn Problem.holds(self, circuits: [Counts], bulbs: [Int]) -> Bool {
     and every kind, count in bulbs { circuits.sum(each => count_at(each, kind)) >= count }
 }
 
+// The same, with no place to spare.
+spec fn Problem.splits(self, circuits: [Counts], bulbs: [Int]) -> Bool {
+  (every circuit in circuits { @fits(circuit) })
+    and every kind, count in bulbs { circuits.sum(each => count_at(each, kind)) == count }
+}
+
 // No split of these bulbs, however it's found, has fewer circuits than `fewest`.
 spec fn Problem.needs(self, bulbs: [Int], fewest: Int) -> Bool {
   opaque
@@ -58,12 +64,13 @@ spec fn Problem.needs(self, bulbs: [Int], fewest: Int) -> Bool {
 
 pub fn Problem.pack(self, bulbs: Counts, effort: Int = usual_effort) -> Packing {
   require bulbs.size == @loads.size, bulbs.all(count => count >= 0)
+  claim @splits(result.circuits, bulbs)
   claim @needs(bulbs, result.at_least)
 
   var best = Packing { circuits: @greedy(bulbs), at_least: @lower_bound(bulbs) }
   var low = best.at_least, target = best.at_least
   while low < best.circuits.size {
-    invariant @needs(bulbs, best.at_least)
+    invariant @splits(best.circuits, bulbs) and @needs(bulbs, best.at_least)
 
     match @search(copy bulbs, target, effort) {
       :found(circuits) => best.circuits = circuits
@@ -165,8 +172,13 @@ fn Problem.first_filling(self, left: [Int]) -> Counts {
 
 // First fit decreasing, a circuit at a time.
 fn Problem.greedy(self, take left: Counts) -> List<Counts> {
+  proved require @is_counts(left)
+  claim @splits(result, old left)
+
   var circuits = List<Counts>()
   while left.any(count => count > 0) {
+    invariant @is_counts(left) and @splits(circuits, minus(old left, left))
+
     filling = @first_filling(left)
     take_out(edit left, filling)
     circuits.push(filling)
@@ -178,6 +190,7 @@ fn Problem.greedy(self, take left: Counts) -> List<Counts> {
 // Looks for a split into at most `target` circuits, depth first.
 fn Problem.search(self, take left: Counts, target: Int, effort: Int) -> Outcome {
   proved require @is_counts(left)
+  claim if result is :found(circuits) { @splits(circuits, old left) }
   claim if result is :impossible { @needs(old left, target + 1) }
 
   spec bulbs = left
@@ -192,14 +205,17 @@ fn Problem.search(self, take left: Counts, target: Int, effort: Int) -> Outcome 
     if @is_promising(attempt, left, target - path.size) {
       take_out(edit left, attempt.filling)
       proof put_back_undoes(here, attempt.filling)
+      proof goes_deeper(self, path, attempt, here, bulbs, target)
       if left.all(count => count == 0) {
+        proof path_splits(self, path + [attempt], left, bulbs, target)
+        prove (path + [attempt]).map(each => each.filling)
+          == path.map(each => each.filling) + [attempt.filling]
         return :found(path.map(each => each.filling) + [attempt.filling])
       }
 
       prove @is_counts(left)
       spare = target - path.size - 1
       if @lower_bound(left) <= spare and (too_few.get(left) else 0) < spare {
-        proof goes_deeper(self, path, attempt, here, bulbs, target)
         path.push(replace(edit attempt, Attempt { filling: @first_filling(left) }))
         proof starts_open(self, attempt, left, target - path.size)
         continue

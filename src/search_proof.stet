@@ -142,6 +142,19 @@ proof fn goes_deeper(
   prove (path + [attempt])[..path.size] == path
 }
 
+proof fn path_splits(problem: Problem, path: [Attempt], left: [Int], bulbs: [Int], target: Int) {
+  require problem.leads_to(path, left, bulbs, target)
+  decreases path.size
+  claim left.size == bulbs.size
+    and problem.splits(path.map(each => each.filling), minus(bulbs, left))
+
+  if path.last() is some(latest) {
+    spec earlier = path[..path.size - 1]
+    path_splits(problem, earlier, plus(left, latest.filling), bulbs, target)
+    prove path.map(each => each.filling) == earlier.map(each => each.filling) + [latest.filling]
+  }
+}
+
 proof fn backs_up(problem: Problem, path: [Attempt], left: [Int], bulbs: [Int], target: Int) {
   require problem.leads_to(path, left, bulbs, target), problem.needs(left, target - path.size + 1)
   claim if path.last() is some(latest) {
