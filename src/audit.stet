@@ -21,7 +21,7 @@ pub spec fn is_powered_as_drawn(drum: Drum, steps: Int, circuit: Circuit) -> Boo
 }
 
 // A bulb that the design doesn't have counts as an overload.
-spec fn rating(show: Design, drum: Drum, bulb: Int) -> Int {
+pub spec fn rating(show: Design, drum: Drum, bulb: Int) -> Int {
   placed = drum.bulbs.get(bulb) else return show.limit + 1
   lamp = show.lamps.get(placed.lamp) else return show.limit + 1
   lamp.load

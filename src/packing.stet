@@ -26,36 +26,36 @@ type Outcome = found(List<Counts>) | impossible | gave_up
 // and then the rest.
 type Attempt { filling: Counts, is_thrifty: Bool = true }
 
-spec fn count_at(counts: [Int], kind: Int) -> Int { counts.get(kind) else 0 }
+pub spec fn count_at(counts: [Int], kind: Int) -> Int { counts.get(kind) else 0 }
 
 // Adds up the first `kinds` kinds of bulb, given a weight for each kind.
-spec fn weigh(weights: [Int], counts: [Int], kinds: Int) -> Int {
+pub spec fn weigh(weights: [Int], counts: [Int], kinds: Int) -> Int {
   if kinds <= 0 { return 0 }
   weigh(weights, counts, kinds - 1) + count_at(weights, kinds - 1) * count_at(counts, kinds - 1)
 }
 
-spec fn Problem.is_counts(self, counts: [Int]) -> Bool {
+pub spec fn Problem.is_counts(self, counts: [Int]) -> Bool {
   counts.size == @loads.size and every count in counts { count >= 0 }
 }
 
-spec fn Problem.fits(self, circuit: [Int]) -> Bool {
+pub spec fn Problem.fits(self, circuit: [Int]) -> Bool {
   @is_counts(circuit) and weigh(@loads, circuit, @loads.size) <= @limit
 }
 
 // No circuit is overloaded, and there's a place for every bulb.
-spec fn Problem.holds(self, circuits: [Counts], bulbs: [Int]) -> Bool {
+pub spec fn Problem.holds(self, circuits: [Counts], bulbs: [Int]) -> Bool {
   (every circuit in circuits { @fits(circuit) })
     and every kind, count in bulbs { circuits.sum(each => count_at(each, kind)) >= count }
 }
 
 // The same, with no place to spare.
-spec fn Problem.splits(self, circuits: [Counts], bulbs: [Int]) -> Bool {
+pub spec fn Problem.splits(self, circuits: [Counts], bulbs: [Int]) -> Bool {
   (every circuit in circuits { @fits(circuit) })
     and every kind, count in bulbs { circuits.sum(each => count_at(each, kind)) == count }
 }
 
 // No split of these bulbs, however it's found, has fewer circuits than `fewest`.
-spec fn Problem.needs(self, bulbs: [Int], fewest: Int) -> Bool {
+pub spec fn Problem.needs(self, bulbs: [Int], fewest: Int) -> Bool {
   opaque
   every circuits: List<Counts> {
     if @holds(circuits, bulbs) { circuits.size >= fewest }

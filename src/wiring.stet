@@ -1,8 +1,11 @@
 // Puts one drum's bulbs on circuits: first by their timing, and then by their load.
+part wiring_proof
+
 import bitset { BitSet }
 import parallel
+import ./audit
 import ./design { Design, Drum, Milliwatts, Panel }
-import ./packing { Problem }
+import ./packing { Counts, Problem }
 import ./refine
 import ./strips { Strip }
 
@@ -14,6 +17,9 @@ pub data Wiring { circuits: List<Circuit>, timing_count: Size, at_least: Int }
 
 // The timing is the set of the drum's steps in which these bulbs are lit.
 type Group { timing: BitSet, bulbs: List<Size> }
+
+// A load, and the bulbs of a group that have it.
+type Kind = MapEntry<Milliwatts, List<Size>>
 
 // None of the drum's bulbs may be over the limit by itself.
 pub fn wire(show: Design, drum: Drum, steps: Size) -> Wiring {
@@ -54,30 +60,90 @@ fn timing_of(panel: Panel, bulb: Size, steps: Size) -> BitSet {
   timing
 }
 
-// Bulbs of one load are dealt out in the order that they were drawn, which keeps neighbors
-// together.
 fn split(show: Design, drum: Drum, steps: Size, group: Group) -> Wiring {
+  claim wires_just(result.circuits, group.bulbs)
+  claim group_needs(show, drum, group.bulbs, result.at_least)
+
+  kinds = kinds_of(show, drum, group.bulbs)
+  problem = Problem { limit: show.limit, loads: kinds.map(kind => kind.key) }
+  counts = kinds.map(kind => Int(kind.value.size))
+  packed = problem.pack(counts)
+  proof packing_applies(show, drum, group.bulbs, kinds, problem, counts, packed.at_least)
+
+  circuits = deal(kinds, packed.circuits, strips.lay_out(group.timing, steps))
+  Wiring { circuits, timing_count: 1, at_least: packed.at_least }
+}
+
+// The heaviest kind comes first.
+fn kinds_of(show: Design, drum: Drum, bulbs: [Size]) -> List<Kind> {
+  claim are_kinds(show, drum, bulbs, result)
+
   var by_load = Map<Milliwatts, List<Size>>()
-  for bulb in group.bulbs {
+  for at, bulb in bulbs {
+    invariant are_kinds(show, drum, bulbs[..at], by_load.entry_list())
+
     by_load.get_or_insert(show.lamps[drum.bulbs[bulb].lamp].load, []).push(bulb)
   }
 
-  kinds = by_load.entry_list().sorted_by(kind => -kind.key)
-  problem = Problem { limit: show.limit, loads: kinds.map(kind => kind.key) }
-  packed = problem.pack(kinds.map(kind => Int(kind.value.size)))
+  by_load.entry_list().sorted_by(kind => -kind.key)
+}
 
-  track = strips.lay_out(group.timing, steps)
-  var circuits = List<Circuit>(), dealt = List.filled(kinds.size, 0)
-  for counts in packed.circuits {
-    var bulbs = List<Size>()
-    for kind, count in counts {
-      bulbs.extend(kinds[kind].value[dealt[kind]..dealt[kind] + count])
-      dealt[kind] += count
-    }
-
-    bulbs.sort()
-    circuits.push(Circuit { bulbs, strips: copy track })
+// Bulbs of one load are dealt out in the order that they were drawn, which keeps neighbors
+// together.
+fn deal(kinds: [Kind], hands: [Counts], track: [Strip]) -> List<Circuit> {
+  proved require every hand in hands {
+    hand.size == kinds.size and every count in hand { count >= 0 }
   }
 
-  Wiring { circuits, timing_count: 1, at_least: packed.at_least }
+  proved require every at, kind in kinds {
+    hands.sum(hand => packing.count_at(hand, at)) == kind.value.size
+  }
+
+  claim every bulb: Size {
+    times_wired(result, bulb) == kinds.sum(kind => kind.value.count_of(bulb))
+  }
+
+  claim every circuit in result { circuit.strips == track }
+
+  var circuits = List<Circuit>(), dealt = List.filled(kinds.size, 0)
+  for at, hand in hands {
+    invariant dealt.size == kinds.size
+    invariant every kind in 0..kinds.size {
+      dealt[kind] == hands[..at].sum(each => packing.count_at(each, kind))
+    }
+
+    invariant every bulb: Size {
+      times_wired(circuits, bulb) == times_dealt(kinds, dealt, bulb)
+    }
+
+    circuits.push(Circuit { bulbs: deal_one(kinds, hand, edit dealt), strips: copy track })
+  }
+
+  circuits
+}
+
+fn deal_one(kinds: [Kind], hand: [Int], edit dealt: [Int]) -> List<Size> {
+  proved require hand.size == kinds.size and dealt.size == kinds.size
+  claim every kind in 0..kinds.size { dealt[kind] == (old dealt)[kind] + hand[kind] }
+  claim every bulb: Size {
+    result.count_of(bulb) == times_dealt(kinds, dealt, bulb) - times_dealt(kinds, old dealt, bulb)
+  }
+
+  var bulbs = List<Size>()
+  for kind, count in hand {
+    invariant every each in 0..kinds.size {
+      dealt[each] == (old dealt)[each] + if each < kind { hand[each] } else { 0 }
+    }
+
+    invariant every bulb: Size {
+      bulbs.count_of(bulb) == times_dealt(kinds, dealt, bulb) - times_dealt(kinds, old dealt, bulb)
+    }
+
+    bulbs.extend(kinds[kind].value[dealt[kind]..dealt[kind] + count])
+    proof deals_more(kinds, dealt, kind, count)
+    dealt[kind] += count
+  }
+
+  bulbs.sort()
+  bulbs
 }
