@@ -28,18 +28,25 @@ pub spec fn rating(show: Design, drum: Drum, bulb: Int) -> Int {
 }
 
 // Whether the artist drew the bulb lit, with its panel's frames repeating from step 0.
-spec fn drawing(drum: Drum, bulb: Int, step: Int) -> Bool? {
+pub spec fn drawing(drum: Drum, bulb: Int, step: Int) -> Bool? {
   panel = try drum.panels.get((try drum.bulbs.get(bulb)).panel)
   (try panel.frames.get(step % panel.frames.size)).has(bulb - panel.first_bulb)
 }
 
-spec fn covers(track: [Strip], step: Int) -> Bool {
+pub spec fn covers(track: [Strip], step: Int) -> Bool {
   any strip in track { strip.start <= step < strip.end }
 }
 
 pub spec fn keeps_the_rules(show: Design, drum: Drum, steps: Int, circuits: [Circuit]) -> Bool {
   wires_each_bulb_once(drum, circuits) and every circuit in circuits {
     is_within_limit(show, drum, circuit) and is_powered_as_drawn(drum, steps, circuit)
+  }
+}
+
+// No wiring that keeps the rules has fewer circuits than `fewest`.
+pub spec fn needs(show: Design, drum: Drum, steps: Int, fewest: Int) -> Bool {
+  every rival: List<Circuit> {
+    if keeps_the_rules(show, drum, steps, rival) { rival.size >= fewest }
   }
 }
 

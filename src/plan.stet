@@ -18,6 +18,7 @@ pub data Unbuildable { message: Text }
 
 spec fn is_right(show: Design, drum: Drum, mechanism: Mechanism) -> Bool {
   audit.keeps_the_rules(show, drum, mechanism.steps, mechanism.wiring.circuits)
+    and audit.needs(show, drum, mechanism.steps, mechanism.wiring.at_least)
     and mechanism.steps > 0
     and every panel in drum.panels { mechanism.steps % panel.frames.size == 0 }
 }

@@ -1,5 +1,5 @@
 // Puts one drum's bulbs on circuits: first by their timing, and then by their load.
-part wiring_proof
+part wiring_proof, timing_proof
 
 import bitset { BitSet }
 import parallel
@@ -23,31 +23,64 @@ type Kind = MapEntry<Milliwatts, List<Size>>
 
 // None of the drum's bulbs may be over the limit by itself.
 pub fn wire(show: Design, drum: Drum, steps: Size) -> Wiring {
+  claim if steps > 0 and audit.keeps_the_rules(show, drum, steps, result.circuits) {
+    audit.needs(show, drum, steps, result.at_least)
+  }
+
   var whole = Wiring { circuits: [], timing_count: 0, at_least: 0 }
-  parts = parallel.map(groups(drum, steps), group => split(show, drum, steps, group))
-  for part in take parts {
+  found = groups(drum, steps)
+  parts = parallel.map(found, group => split(show, drum, steps, group))
+  spec all_parts = parts
+  prove every at, group in found { is_split(show, drum, steps, group, parts[at]) }
+  for at, part in take parts {
+    invariant identical(whole.circuits, all_parts[..at].flat_map(each => each.circuits))
+    invariant whole.at_least == all_parts[..at].sum(each => each.at_least)
+
     whole.timing_count += part.timing_count
     whole.at_least += part.at_least
     whole.circuits.append(part.circuits)
   }
 
+  proof bounds_add_up(show, drum, steps, found, all_parts, whole)
   whole
 }
 
 // Each panel is refined by its own frames, which may be far fewer than the drum's steps. Groups
 // from different panels then merge if they agree all the way round.
 fn groups(drum: Drum, steps: Size) -> List<Group> {
+  claim all_differ(result, steps)
+
   var found = List<Group>(), by_timing = Map<List<u64>, Size>()
   for panel in drum.panels {
+    invariant is_index(by_timing, found, steps)
+
     for bulbs in refine.same_timing(panel.bulb_count, panel.frames) {
+      invariant is_index(by_timing, found, steps)
+
       timing = timing_of(panel, bulbs[0], steps)
-      at = by_timing.get_or_insert(timing.key(), found.size)
+      at = by_timing.get_or_insert(key_of(timing, steps), found.size)
       if at == found.size { found.push(Group { timing, bulbs: [] }) }
       for bulb in bulbs { found[at].bulbs.push(panel.first_bulb + bulb) }
     }
   }
 
+  proof keys_differ(by_timing, found, steps)
   found
+}
+
+// BitSet.key would do, but it has no claim that equal sets have equal keys.
+fn key_of(timing: BitSet, steps: Size) -> List<u64> {
+  claim is_key(result, timing, steps)
+
+  List.filled_by(steps.ceil_div(64), word => word_of(timing, 64 * word, min(64 * word + 64, steps)))
+}
+
+fn word_of(timing: BitSet, from: Int, to: Int) -> u64 {
+  claim result == as_binary(timing, from, to)
+
+  var word: u64 = 0
+  for step in from..to { word = 2 * word + u64(timing.has(step)) }
+  word
 }
 
 fn timing_of(panel: Panel, bulb: Size, steps: Size) -> BitSet {
@@ -61,8 +94,7 @@ fn timing_of(panel: Panel, bulb: Size, steps: Size) -> BitSet {
 }
 
 fn split(show: Design, drum: Drum, steps: Size, group: Group) -> Wiring {
-  claim wires_just(result.circuits, group.bulbs)
-  claim group_needs(show, drum, group.bulbs, result.at_least)
+  claim is_split(show, drum, steps, group, result)
 
   kinds = kinds_of(show, drum, group.bulbs)
   problem = Problem { limit: show.limit, loads: kinds.map(kind => kind.key) }

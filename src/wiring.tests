@@ -29,3 +29,9 @@ test "mixed loads are shared out to fill their circuits" {
 test "a bulb that's never lit still has a circuit" {
   expect wired(1, "panel p drum=d\nbulbs a four 0,0 1,0\nframe a:2") == [[0], [1]]
 }
+
+test "timings that differ in any one step of a long turn are told apart" {
+  frames = List.filled_by(130, step => "frame a:{step + 1} a:131").join("\n")
+  panel = "panel p drum=d\nline a three 132 0,0 9,0\n{frames}"
+  expect wired(130, panel).size == 132
+}
