@@ -2,6 +2,7 @@
 import ./audit
 import ./design { Design, Drum, watts_text }
 import ./gears { Train }
+import ./strips
 import ./turn
 import ./wiring { Wiring }
 
@@ -19,6 +20,9 @@ pub data Unbuildable { message: Text }
 spec fn is_right(show: Design, drum: Drum, mechanism: Mechanism) -> Bool {
   audit.keeps_the_rules(show, drum, mechanism.steps, mechanism.wiring.circuits)
     and audit.needs(show, drum, mechanism.steps, mechanism.wiring.at_least)
+    and (every circuit in mechanism.wiring.circuits {
+      strips.are_spaced(circuit.strips, mechanism.steps)
+    })
     and mechanism.steps > 0
     and every panel in drum.panels { mechanism.steps % panel.frames.size == 0 }
 }

@@ -9,6 +9,13 @@ pub data Strip { start: Int, end: Int }
 // A piece of copper, in millimeters round the drum from its seam, where the first step begins.
 pub data Span { from: F64, to: F64 }
 
+// The strips are within the turn and in order. Two never abut, since the brush would spark and the
+// bulbs would blink between them.
+pub spec fn are_spaced(strips: [Strip], steps: Int) -> Bool {
+  (every strip in strips { 0 <= strip.start < strip.end <= steps })
+    and every i in 1..strips.size { strips[i - 1].end < strips[i].start }
+}
+
 pub fn has_power(strips: [Strip], step: Int) -> Bool {
   claim result == any strip in strips { strip.start <= step < strip.end }
 
@@ -21,10 +28,7 @@ pub fn lay_out(timing: BitSet, steps: Size) -> List<Strip> {
     timing.has(step) == any strip in result { strip.start <= step < strip.end }
   }
 
-  claim every strip in result { 0 <= strip.start < strip.end <= steps }
-
-  // Two strips never abut, since the brush would spark and the bulbs would blink between them.
-  claim every i in 1..result.size { result[i - 1].end < result[i].start }
+  claim are_spaced(result, steps)
 
   var strips = List<Strip>(), at = 0
   while at < steps {

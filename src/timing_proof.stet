@@ -42,7 +42,9 @@ spec fn follows(circuit: Circuit, timing: BitSet, steps: Int) -> Bool {
 spec fn is_split(show: Design, drum: Drum, steps: Int, group: Group, part: Wiring) -> Bool {
   wires_just(part.circuits, group.bulbs)
     and group_needs(show, drum, group.bulbs, part.at_least)
-    and every circuit in part.circuits { follows(circuit, group.timing, steps) }
+    and every circuit in part.circuits {
+      follows(circuit, group.timing, steps) and strips.are_spaced(circuit.strips, steps)
+    }
 }
 
 spec fn is_as_drawn(drum: Drum, steps: Int, group: Group) -> Bool {

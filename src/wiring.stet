@@ -23,6 +23,7 @@ type Kind = MapEntry<Milliwatts, List<Size>>
 
 // None of the drum's bulbs may be over the limit by itself.
 pub fn wire(show: Design, drum: Drum, steps: Size) -> Wiring {
+  claim every circuit in result.circuits { strips.are_spaced(circuit.strips, steps) }
   claim if steps > 0 and audit.keeps_the_rules(show, drum, steps, result.circuits) {
     audit.needs(show, drum, steps, result.at_least)
   }
