@@ -78,3 +78,45 @@ test "it needs as few circuits as the plain version" (seed: u64, effort: u8) {
   hurried = problem.pack(counts, effort)
   expect is_sound(problem, counts, hurried) and hurried.at_least <= fewest
 }
+
+// This version is exact too, and reaches larger groups. It puts the bulbs on one at a time, in
+// every order. For each set of bulbs, it keeps the fewest circuits and then the least load on the
+// last.
+fn fewest_by_table(problem: Problem, counts: Counts) -> Int {
+  var strides: List<Int> = [1]
+  for kind, count in counts { strides.push(strides[kind] * (count + 1)) }
+  var best: List<(Int, Int)> = [(0, problem.limit)]
+  for set in 1..strides[counts.size] {
+    var least = (Int.max_value(), 0)
+    for kind, load in problem.loads {
+      if set % strides[kind + 1] < strides[kind] { continue }
+      (circuits, last) = best[set - strides[kind]]
+      next = if last + load <= problem.limit {
+        (circuits, last + load)
+      } else {
+        (circuits + 1, Int(load))
+      }
+
+      if next < least { least = next }
+    }
+
+    best.push(least)
+  }
+
+  best[best.size - 1].0
+}
+
+// The proofs would allow a bound of 0, or a search that always gave up.
+test "it finds the fewest circuits, and says so, for groups of up to 200 bulbs" (seed: u64) {
+  (kinds, most) = each((2, 100), (3, 20), (4, 9), (6, 3))
+  var rng = random.new(seed), loads = List<Milliwatts>(), load = 70
+  for _ in 0..kinds {
+    load -= 1 + rng.below(66 / kinds)
+    loads.push(load)
+  }
+
+  problem = Problem { limit: 70 + rng.below(130), loads }
+  counts = List.filled_by(kinds, _ => Int(rng.below(most + 1)))
+  (packing, fewest) = (problem.pack(counts), fewest_by_table(problem, counts))
+  expect packing.circuits.size == fewest and packing.at_least == fewest
+}
