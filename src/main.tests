@@ -60,6 +60,19 @@ test "a bad design exits with 1, and a bad argument with 2" with scenarios {
   })
 }
 
+test "a design that can't be built exits with 1, and nothing is written" with scenarios {
+  command = each("wiring", "strips", "preview", "frames")
+  with_tool(() => {
+    write_file("in", sample.replace("lamp red watts=5", "lamp dim watts=1\nlamp red watts=11"))
+    expect run_command("{command} in -o out") == CommandResult {
+      exit_code: 1,
+      stderr: "lightdrum: in: one red bulb takes 11 W, which is over the limit of 10 W\n",
+    }
+
+    expect read_file_bytes("out") is none and read_file_bytes("out/frame-0001.gif") is none
+  })
+}
+
 test "the wiring list has each bulb under its circuit" with scenarios {
   with_tool(() => {
     expect run_command("wiring in -o list") == CommandResult {}
@@ -77,14 +90,16 @@ test "the wiring list has each bulb under its circuit" with scenarios {
 }
 
 test "an output never replaces the design, and a lost one exits with 3" with scenarios {
+  command = each("wiring", "strips", "preview --width 64 --rate 1")
   with_tool(() => {
-    expect run_command("wiring in -o ./in") == CommandResult {
+    expect run_command("{command} in -o ./in") == CommandResult {
       exit_code: 2,
       stderr: "lightdrum: the output would overwrite the design\n",
     }
 
+    expect run_command("frames in -o ./in").exit_code == 3
     expect read_file("in") == sample
-    expect run_command("wiring in -o nowhere/list").exit_code == 3
+    expect run_command("{command} in -o nowhere/list").exit_code == 3
   })
 }
 

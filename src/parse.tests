@@ -26,6 +26,14 @@ test "a design's settings and bulbs are read" {
   expect drum.panels[0].frames.map(frame => frame.list()) == [[0], []]
 }
 
+test "a setting that's left out has the value that README.md gives" {
+  read = parse("{row}frame")
+  (lamp, drum) = (read.lamps[0], read.drums[0])
+  expect read.motor == 1440
+  expect lamp.color == [0xff, 0xd9, 0xa0] and (lamp.warm, lamp.cool) == (40, 120)
+  expect (drum.frame_time, drum.diameter, drum.brush, drum.pitch) == (250, 150, 3, 15)
+}
+
 fn lit_by(words: Str) -> List<Size> {
   parse("{row}frame {words}").drums[0].panels[0].frames[0].list()
 }
@@ -52,6 +60,14 @@ test "each panel counts its own bulbs, and a part may take several statements" {
   expect drum.parts[2] == Part { name: "row", first_bulb: 7, bulb_count: 2 }
 }
 
+test "a panel may go back to an earlier drum" {
+  between = "drum e\npanel q drum=e\nbulbs dot red 0,0\nframe dot"
+  drums = parse("{row}frame\n{between}\npanel r drum=d\nbulbs dot red 0,0 1,0\nframe dot:2").drums
+  expect drums[0].bulbs.map(bulb => bulb.panel) == [0, 0, 0, 0, 0, 0, 1, 1]
+  expect drums[0].panels[1].first_bulb == 6 and drums[0].panels[1].frames[0].list() == [1]
+  expect drums[1].bulbs.size == 1 and drums[1].panels.map(panel => panel.name) == ["q"]
+}
+
 test "a mistake is reported with its line" {
   expect complaint("") == "0: there's no panel"
   expect complaint(head) == "4: panel p has no bulbs"
@@ -62,6 +78,8 @@ test "a mistake is reported with its line" {
   expect complaint("{row}limit 5") == "6: the limit is given twice"
   expect complaint("{row}bulbs dot red 0,0\nbulbs row red 0,0")
     == "7: there's already a part named row"
+  expect complaint("motor 5\nmotor 6") == "2: the motor is given twice"
+  expect complaint("bulbs a red 0,0") == "1: bulbs need a panel before them"
   expect complaint("frame") == "1: a frame needs a panel before it"
   expect complaint("drum d frame=1 frame=2") == "1: frame= is given twice"
   expect complaint("panel p size=2") == "1: expected one of drum= at=, but found \"size=2\""

@@ -14,6 +14,7 @@ test "bulbs are spaced evenly along a line, and around its corners" {
 test "a closed shape has only one bulb where it meets itself" {
   expect placed(:line, "4 0,0 9,0 9,9 0,9 0,0") == "0,0 9,0 9,9 0,9"
   expect placed(:arc, "4 0,0 10 0 360") == "10,0 0,10 -10,0 0,-10"
+  expect placed(:arc, "4 0,0 10 90 -270") == "0,10 10,0 0,-10 -10,0"
 }
 
 test "an arc may run either way, and a curve bends toward its control point" {
@@ -26,3 +27,5 @@ test "a shape with the wrong operands is refused" {
   expect placed(:line, each("0 0,0 1,1", "1000001 0,0 1,1", "2 0,0")) fails Mistake { .. }
   expect placed(:curve, "5 0,0 1,1 2,2 3,3") fails Mistake { .. }
 }
+
+expect values.bulb_count("1000000") == 1_000_000
