@@ -38,4 +38,8 @@ test "the copper that's about to come is above the brush, and what has passed is
   expect is_copper == [false, true, true, false]
 }
 
+test "a point half way up the drum is a twelfth of a turn from the brushes" {
+  expect row_at(20, 100, 5.5, 120)?.step == 15 and row_at(-20, 100, 5.5, 120)?.step == 115
+}
+
 expect shade(0xff_80_02, 1.0) == 0xff_80_02 and shade(0xff_80_02, 0.5) == 0x7f_40_01

@@ -36,6 +36,22 @@ test "a design of any size and shape fits the picture" {
   expect camera.pixels_at(0.5).any(pixel => (pixel >> 16) > 80)
 }
 
+test "the bulbs fill the picture and are centered in it, wherever they are" (
+  a: (i16, i16),
+  b: (i16, i16),
+  width: Width,
+) {
+  made = two_bulbs("{a.0},{a.1}", "{b.0},{b.1}")
+  view = View(made.show, width)
+  [(x1, y1), (x2, y2)] = made.show.drums[0].bulbs.map(bulb => view.locate(bulb.position))
+    else panic("there are two bulbs")
+  expect (x1 + x2).is_near(F64(width), 1e-6) and (y1 + y2).is_near(F64(view.height), 1e-6)
+  expect min(x1, x2) > F64(view.glow.reach + 1) and min(y1, y2) > F64(view.glow.reach + 1)
+  if max((Int(a.0) - b.0).abs(), (Int(a.1) - b.1).abs()) >= 13 {
+    expect max((x1 - x2).abs(), (y1 - y2).abs()) > 0.75 * F64(width) - 1e-6
+  }
+}
+
 test "a film lasts for one turn, unless it's given a length" {
   made = two_bulbs("0,0", "9,9")
   camera = Camera(made, 64, 25)

@@ -32,6 +32,27 @@ test "a bulb that's always lit is fully hot, and one that's never lit is cold" {
   expect heat_at(one_bulb(1, 60_000, [false]), 0.03) == 0.0
 }
 
+test "bulbs that share a circuit each warm and cool as their own lamp does" {
+  made = Plan(parse.parse("""
+    limit 5
+    lamp quick watts=1 warm=10 cool=20
+    lamp slow watts=1 warm=50 cool=100
+    drum d frame=1000
+    panel p drum=d
+    bulbs b quick 0,0
+    bulbs b slow 0,0
+    frame b
+    frame
+    """))
+  mechanism = made.mechanisms[0]
+  [quick, slow] = filaments(made.show, made.show.drums[0], mechanism) else panic("two lamps")
+  expect quick.bulbs == [0] and slow.bulbs == [1] and quick.track == slow.track
+  expect quick.heat(mechanism, 0.01).is_near(0.632, 0.001)
+  expect slow.heat(mechanism, 0.05).is_near(0.632, 0.001)
+  expect quick.heat(mechanism, 1.02).is_near(0.368, 0.001)
+  expect slow.heat(mechanism, 1.1).is_near(0.368, 0.001)
+}
+
 // The plain version starts cold, and follows the artist's frames 20 ms at a time.
 test "it agrees with a filament that's stepped through time" (
   first: Bool,
