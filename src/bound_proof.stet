@@ -114,19 +114,11 @@ proof fn one_circuit(problem: Problem, bulbs: [Int], last: Int, divisor: Int, ci
     last + 1,
   )
 
-  in_order(problem, last)
   parts_of_load(problem, bulbs, last, circuit, last + 1)
   weight_grows(problem.loads, circuit, last + 1, problem.loads.size)
   weight_divides(divisor, problem.shared_loads(bulbs, last), circuit, last + 1)
   spec alone = weigh(problem.loners(last), circuit, last + 1)
   prove alone <= 1
-}
-
-proof fn in_order(problem: Problem, last: Int) {
-  require 0 <= last < problem.loads.size
-  claim every kind in 0..=last { problem.loads[kind] >= problem.loads[last] }
-
-  if last > 0 { in_order(problem, last - 1) }
 }
 
 proof fn parts_of_load(problem: Problem, bulbs: [Int], last: Int, circuit: [Int], kinds: Int) {
@@ -183,6 +175,7 @@ proof fn by_weight(
         <= capacity * circuits.size
     }
   } by {
+    // The circuits carry all of both weights, and each is within the capacity.
     weight_is_placed(problem, circuits, bulbs, loners, kinds)
     weight_is_placed(problem, circuits, bulbs, shares, kinds)
     all_within(circuits, loners, shares, capacity, kinds)

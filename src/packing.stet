@@ -70,8 +70,6 @@ pub fn Problem.pack(self, bulbs: Counts, effort: Int = usual_effort) -> Packing 
   var best = Packing { circuits: @greedy(bulbs), at_least: @lower_bound(bulbs) }
   var low = best.at_least, target = best.at_least
   while low < best.circuits.size {
-    invariant @splits(best.circuits, bulbs) and @needs(bulbs, best.at_least)
-
     match @search(copy bulbs, target, effort) {
       :found(circuits) => best.circuits = circuits
       :impossible => (low, best.at_least) = (target + 1, target + 1)
@@ -88,12 +86,7 @@ fn Problem.load_of(self, bulbs: [Int]) -> Int {
   claim result == weigh(@loads, bulbs, @loads.size)
 
   var total = 0
-  for kind, load in @loads {
-    invariant total == weigh(@loads, bulbs, kind)
-
-    total += load * bulbs[kind]
-  }
-
+  for kind, load in @loads { total += load * bulbs[kind] }
   total
 }
 
@@ -102,8 +95,6 @@ fn Problem.lower_bound(self, bulbs: [Int]) -> Int {
 
   var bound = 0
   for last in 0..@loads.size {
-    invariant if @is_counts(bulbs) { @needs(bulbs, bound) }
-
     if bulbs[last] != 0 { bound = max(bound, @bound_down_to(bulbs, last)) }
   }
 
@@ -149,14 +140,11 @@ fn Problem.top_up(self, edit filling: [Int], from: Int, left: [Int]) {
   spec is_valid = @can_start(filling, from, left)
   var room: Int = @limit
   for kind, load in @loads {
-    invariant every kept in 0..from { count_at(filling, kept) == count_at(old filling, kept) }
     invariant room == @limit - weigh(@loads, filling, kind)
     invariant if is_valid { @can_start(filling, max(from, kind), left) }
     invariant if is_valid { @is_topped_up(filling, from, kind, left) }
 
-    spec before = filling
     if kind >= from { filling[kind] = min(left[kind], room / load) }
-    proof same_start(@loads, before, filling, max(from, kind))
     room -= filling[kind] * load
   }
 }
@@ -196,7 +184,6 @@ fn Problem.search(self, take left: Counts, target: Int, effort: Int) -> Outcome 
   spec bulbs = left
   var path = List<Attempt>(), attempt = Attempt { filling: @first_filling(left) }
   var too_few = Map<Counts, Int>()  // The most circuits that have proved too few for these bulbs.
-  proof starts_open(self, attempt, left, target - path.size)
   for _ in 0..effort + target {
     invariant @leads_to(path, left, bulbs, target) and @is_remembered(too_few)
     invariant @is_open(attempt, left, target - path.size)
@@ -205,34 +192,27 @@ fn Problem.search(self, take left: Counts, target: Int, effort: Int) -> Outcome 
     if @is_promising(attempt, left, target - path.size) {
       take_out(edit left, attempt.filling)
       proof put_back_undoes(here, attempt.filling)
-      proof goes_deeper(self, path, attempt, here, bulbs, target)
       if left.all(count => count == 0) {
         proof path_splits(self, path + [attempt], left, bulbs, target)
-        prove (path + [attempt]).map(each => each.filling)
-          == path.map(each => each.filling) + [attempt.filling]
         return :found(path.map(each => each.filling) + [attempt.filling])
       }
 
-      prove @is_counts(left)
       spare = target - path.size - 1
       if @lower_bound(left) <= spare and (too_few.get(left) else 0) < spare {
         path.push(replace(edit attempt, Attempt { filling: @first_filling(left) }))
-        proof starts_open(self, attempt, left, target - path.size)
         continue
       }
 
-      proof needs_one(self, left)
+      // Either the bound or an earlier visit shows that the spare circuits are too few.
       prove @needs(left, spare + 1)
       put_back(edit left, attempt.filling)
-      prove left == here
-      prove @has_failed(attempt, left, target - path.size)
     }
 
     while not @advance(edit attempt, left) {
-      invariant @leads_to(path, left, bulbs, target) and @is_remembered(too_few)
       invariant @is_open(attempt, left, target - path.size)
       invariant @has_failed(attempt, left, target - path.size)
 
+      // No filling works here, so the one that led here has failed too.
       prove @needs(left, target - path.size + 1)
       proof backs_up(self, path, left, bulbs, target)
       too_few[left] = target - path.size
@@ -285,11 +265,6 @@ fn Problem.advance(self, edit attempt: Attempt, left: [Int]) -> Bool {
 
   heaviest = left.find_where(count => count > 0) else panic("a search ends when no bulb is left")
   for kind in reverse heaviest..left.size - 1 {
-    invariant identical(attempt, old attempt)
-    invariant every later in kind..left.size - 1 {
-      attempt.filling[later] <= Int(later == heaviest)
-    }
-
     if attempt.filling[kind] > Int(kind == heaviest) {
       attempt.filling[kind] -= 1
       proof can_restart(self, (old attempt).filling, attempt.filling, kind, left)

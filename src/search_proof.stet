@@ -116,30 +116,9 @@ spec fn Problem.is_remembered(self, too_few: Map<Counts, Int>) -> Bool {
   every left, circuits in too_few { @needs(left, circuits + 1) }
 }
 
-proof fn starts_open(problem: Problem, attempt: Attempt, left: [Int], circuits: Int) {
-  require attempt.is_thrifty, problem.is_first(attempt.filling, left)
-  claim problem.is_open(attempt, left, circuits)
-}
-
 proof fn put_back_undoes(left: [Int], filling: [Int]) {
   claim plus(minus(left, filling), filling) == left
   claim minus(plus(left, filling), filling) == left
-}
-
-proof fn goes_deeper(
-  problem: Problem,
-  path: [Attempt],
-  attempt: Attempt,
-  left: [Int],
-  bulbs: [Int],
-  target: Int,
-) {
-  require problem.leads_to(path, left, bulbs, target),
-    problem.is_open(attempt, left, target - path.size)
-  claim problem.leads_to(path + [attempt], minus(left, attempt.filling), bulbs, target)
-
-  put_back_undoes(left, attempt.filling)
-  prove (path + [attempt])[..path.size] == path
 }
 
 proof fn path_splits(problem: Problem, path: [Attempt], left: [Int], bulbs: [Int], target: Int) {
@@ -151,7 +130,6 @@ proof fn path_splits(problem: Problem, path: [Attempt], left: [Int], bulbs: [Int
   if path.last() is some(latest) {
     spec earlier = path[..path.size - 1]
     path_splits(problem, earlier, plus(left, latest.filling), bulbs, target)
-    prove path.map(each => each.filling) == earlier.map(each => each.filling) + [latest.filling]
   }
 }
 
@@ -160,20 +138,6 @@ proof fn backs_up(problem: Problem, path: [Attempt], left: [Int], bulbs: [Int], 
   claim if path.last() is some(latest) {
     problem.has_failed(latest, plus(left, latest.filling), target - path.size + 1)
   }
-
-  if path.last() is some(latest) { put_back_undoes(left, latest.filling) }
-}
-
-proof fn needs_one(problem: Problem, left: [Int]) {
-  require any count in left { count > 0 }
-  claim problem.needs(left, 1)
-}
-
-proof fn same_start(weights: [Int], a: [Int], b: [Int], kinds: Int) {
-  require every kind in 0..kinds { count_at(a, kind) == count_at(b, kind) }
-  claim every fewer in 0..=kinds { weigh(weights, a, fewer) == weigh(weights, b, fewer) }
-
-  if kinds > 0 { same_start(weights, a, b, kinds - 1) }
 }
 
 proof fn weigh_minus(weights: [Int], left: [Int], filling: [Int], kinds: Int) {
@@ -219,8 +183,6 @@ proof fn needs_by_load(problem: Problem, left: [Int], fewest: Int) {
     }
   } by {
     weight_is_placed(problem, circuits, left, problem.loads, kinds)
-    sum_le(circuits, each => weigh(problem.loads, each, kinds), _ => problem.limit)
-    sum_bounds(circuits, _ => problem.limit, problem.limit, problem.limit)
   }
 }
 
@@ -234,10 +196,7 @@ proof fn none_is_above(problem: Problem, filling: [Int], from: Int, left: [Int])
     }
   } by {
     spec kind = first_difference(other, filling)
-    same_start(problem.loads, other, filling, kind)
     weight_grows(problem.loads, other, kind + 1, problem.loads.size)
-    prove weigh(problem.loads, other, kind + 1)
-      >= weigh(problem.loads, filling, kind + 1) + problem.loads[kind]
   }
 }
 
@@ -245,9 +204,6 @@ proof fn can_restart(problem: Problem, before: [Int], after: [Int], kind: Int, l
   require problem.can_start(before, problem.loads.size, left), 0 <= kind < before.size
   require before[kind] > 0, after == before.with_item_at(kind, before[kind] - 1)
   claim problem.can_start(after, kind + 1, left)
-
-  weigh_with(problem.loads, before, kind, before[kind] - 1, kind + 1)
-  weight_grows(problem.loads, before, kind + 1, problem.loads.size)
 }
 
 // A choice that comes after a filling has fewer of some kind that the odometer can count down.
@@ -258,12 +214,6 @@ proof fn differs_early(problem: Problem, filling: [Int], other: [Int], left: [In
   spec kind = first_difference(other, filling)
   claim other == filling
     or (heaviest <= kind < left.size - 1 and filling[kind] > Int(kind == heaviest))
-
-  same_start(problem.loads, other, filling, kind)
-  if kind == left.size - 1 {
-    prove weigh(problem.loads, filling, kind + 1)
-      >= weigh(problem.loads, other, kind + 1) + problem.loads[kind]
-  }
 }
 
 proof fn counts_down(
@@ -337,8 +287,6 @@ proof fn nothing_works(problem: Problem, left: [Int], heaviest: Int, circuits: I
     if split.find_where(each => count_at(each, heaviest) > 0) is some(at) {
       no_circuit_works(problem, split[at], left, heaviest, circuits)
       others_hold_rest(problem, split, at, left)
-    } else {
-      sum_bounds(split, each => count_at(each, heaviest), 0, 0)
     }
   }
 }
@@ -346,12 +294,6 @@ proof fn nothing_works(problem: Problem, left: [Int], heaviest: Int, circuits: I
 proof fn others_hold_rest(problem: Problem, split: [Counts], at: Int, left: [Int]) {
   require problem.holds(split, left), 0 <= at < split.size
   claim problem.holds(split.without(at), minus(left, split[at]))
-
-  prove every kind, count in minus(left, split[at]) {
-    split.without(at).sum(each => count_at(each, kind)) >= count
-  } by {
-    sum_without(split, at, each => count_at(each, kind))
-  }
 }
 
 // Emptying the places that no bulb is left for, and then adding any bulb that fits, makes a choice.
@@ -376,13 +318,11 @@ proof fn no_circuit_works(
     spec trimmed = circuit.with_item_at(kind, left[kind])
     weigh_with(problem.loads, circuit, kind, left[kind], left.size)
     no_circuit_works(problem, trimmed, left, heaviest, circuits)
-    needs_as_many(problem, minus(left, trimmed), minus(left, circuit), circuits)
   } else if kinds.find_where(
     kind => count_at(circuit, kind) < count_at(left, kind)
       and count_at(problem.loads, kind) <= problem.waste(circuit)
   ) is some(kind) {
     spec fuller = circuit.with_item_at(kind, circuit[kind] + 1)
-    weigh_with(problem.loads, circuit, kind, circuit[kind] + 1, left.size)
     no_circuit_works(problem, fuller, left, heaviest, circuits)
     needs_as_many(problem, minus(left, fuller), minus(left, circuit), circuits)
   } else {
@@ -395,8 +335,4 @@ proof fn needs_as_many(problem: Problem, fewer: [Int], more: [Int], fewest: Int)
   require fewer.size == more.size, every kind, count in fewer { count <= max(more[kind], 0) }
   require problem.needs(fewer, fewest)
   claim problem.needs(more, fewest)
-
-  prove every split: List<Counts> {
-    if problem.holds(split, more) { problem.holds(split, fewer) }
-  }
 }

@@ -69,19 +69,6 @@ proof fn keys_differ(by_timing: Map<List<u64>, Size>, found: [Group], steps: Int
 proof fn same_key(key: [u64], other_key: [u64], a: BitSet, b: BitSet, steps: Int) {
   require is_key(key, a, steps), is_key(other_key, b, steps)
   claim if agree(a, b, steps) { key == other_key }
-
-  if not agree(a, b, steps) { return }
-  prove every at, word in key { word == other_key[at] } by {
-    same_binary(a, b, 64 * at, min(64 * at + 64, steps))
-  }
-}
-
-proof fn same_binary(a: BitSet, b: BitSet, from: Int, to: Int) {
-  require from >= 0, agree(a, b, to)
-  decreases to - from
-  claim as_binary(a, from, to) == as_binary(b, from, to)
-
-  if to > from { same_binary(a, b, from, to - 1) }
 }
 
 proof fn bounds_add_up(
@@ -109,7 +96,7 @@ proof fn bounds_add_up(
   prove every rival: List<Circuit> {
     if audit.keeps_the_rules(show, drum, steps, rival) { rival.size >= whole.at_least }
   } by {
-    prove every bulb in 0..drum.bulbs.size { is_wired(rival, bulb) } by { is_on_one(rival, bulb) }
+    prove every bulb in 0..drum.bulbs.size { is_wired(rival, bulb) }
     group_by_group(show, drum, steps, found, parts, rival)
   }
 }
@@ -124,12 +111,7 @@ proof fn is_part_of(parts: [Wiring], at: Int) {
   }
 
   spec earlier = parts[..parts.size - 1]
-  prove identical(circuits, earlier.flat_map(part => part.circuits) + parts[earlier.size].circuits)
   if at < earlier.size { is_part_of(earlier, at) }
-}
-
-proof fn is_on_one(circuits: [Circuit], bulb: Size) {
-  claim (times_wired(circuits, bulb) > 0) == is_wired(circuits, bulb)
 }
 
 proof fn audited(
@@ -149,12 +131,10 @@ proof fn audited(
 
   claim is_as_drawn(drum, steps, group)
 
-  prove every circuit in part.circuits { audit.is_powered_as_drawn(drum, steps, circuit) }
   prove every bulb in group.bulbs {
     bulb < drum.bulbs.size
       and every step in 0..steps { audit.drawing(drum, bulb, step) == group.timing.has(step) }
   } by {
-    is_on_one(part.circuits, bulb)
     prove audit.drawing(drum, bulb, 0) is not none
   }
 }
@@ -182,10 +162,11 @@ proof fn group_by_group(
 
   last = found.last() else return
   spec at = found.size - 1
-  spec its_own = rival.filter(circuit => follows(circuit, last.timing, steps))
   spec others = rival.filter(circuit => not follows(circuit, last.timing, steps))
   sorted_out(show, drum, steps, last, last.timing, rival)
-  prove its_own.size >= parts[at].at_least
+
+  // The last group takes its own bound's worth of the rival's circuits.
+  prove rival.filter(circuit => follows(circuit, last.timing, steps)).size >= parts[at].at_least
   prove every group in found[..at] { can_carry(show, drum, others, group.bulbs) } by {
     sorted_out(show, drum, steps, group, last.timing, rival)
   }

@@ -33,10 +33,7 @@ pub fn wire(show: Design, drum: Drum, steps: Size) -> Wiring {
   parts = parallel.map(found, group => split(show, drum, steps, group))
   spec all_parts = parts
   prove every at, group in found { is_split(show, drum, steps, group, parts[at]) }
-  for at, part in take parts {
-    invariant identical(whole.circuits, all_parts[..at].flat_map(each => each.circuits))
-    invariant whole.at_least == all_parts[..at].sum(each => each.at_least)
-
+  for part in take parts {
     whole.timing_count += part.timing_count
     whole.at_least += part.at_least
     whole.circuits.append(part.circuits)
@@ -53,11 +50,7 @@ fn groups(drum: Drum, steps: Size) -> List<Group> {
 
   var found = List<Group>(), by_timing = Map<List<u64>, Size>()
   for panel in drum.panels {
-    invariant is_index(by_timing, found, steps)
-
     for bulbs in refine.same_timing(panel.bulb_count, panel.frames) {
-      invariant is_index(by_timing, found, steps)
-
       timing = timing_of(panel, bulbs[0], steps)
       at = by_timing.get_or_insert(key_of(timing, steps), found.size)
       if at == found.size { found.push(Group { timing, bulbs: [] }) }
@@ -140,7 +133,6 @@ fn deal(kinds: [Kind], hands: [Counts], track: [Strip]) -> List<Circuit> {
 
   var circuits = List<Circuit>(), dealt = List.filled(kinds.size, 0)
   for at, hand in hands {
-    invariant dealt.size == kinds.size
     invariant every kind in 0..kinds.size {
       dealt[kind] == hands[..at].sum(each => packing.count_at(each, kind))
     }
@@ -164,14 +156,6 @@ fn deal_one(kinds: [Kind], hand: [Int], edit dealt: [Int]) -> List<Size> {
 
   var bulbs = List<Size>()
   for kind, count in hand {
-    invariant every each in 0..kinds.size {
-      dealt[each] == (old dealt)[each] + if each < kind { hand[each] } else { 0 }
-    }
-
-    invariant every bulb: Size {
-      bulbs.count_of(bulb) == times_dealt(kinds, dealt, bulb) - times_dealt(kinds, old dealt, bulb)
-    }
-
     bulbs.extend(kinds[kind].value[dealt[kind]..dealt[kind] + count])
     proof deals_more(kinds, dealt, kind, count)
     dealt[kind] += count

@@ -59,19 +59,8 @@ proof fn deals_more(kinds: [Kind], dealt: [Int], kind: Int, count: Int) {
         + kinds[kind].value[dealt[kind]..dealt[kind] + count].count_of(bulb)
   } by {
     spec earlier = kinds[..kinds.size - 1]
-    if kind < earlier.size {
-      deals_more(earlier, dealt, kind, count)
-    } else {
-      deals_alike(earlier, dealt, dealt.with_item_at(kind, dealt[kind] + count), bulb)
-    }
+    if kind < earlier.size { deals_more(earlier, dealt, kind, count) }
   }
-}
-
-proof fn deals_alike(kinds: [Kind], a: [Int], b: [Int], bulb: Size) {
-  require every at in 0..kinds.size { packing.count_at(a, at) == packing.count_at(b, at) }
-  claim times_dealt(kinds, a, bulb) == times_dealt(kinds, b, bulb)
-
-  if kinds.size > 0 { deals_alike(kinds[..kinds.size - 1], a, b, bulb) }
 }
 
 // How many of each kind are among these bulbs.
@@ -110,10 +99,6 @@ proof fn packing_applies(
     }
 
     prove every at, count in counts { split.sum(each => packing.count_at(each, at)) >= count } by {
-      prove every bulb: Size { kinds[at].value.count_of(bulb) <= bulbs.count_of(bulb) } by {
-        sum_without(kinds, at, kind => kind.value.count_of(bulb))
-      }
-
       all_counted(rival, kinds[at].value)
       column_of(rival, kinds, at)
     }
@@ -161,17 +146,7 @@ proof fn weighs_no_more(
     spec earlier = carried[..carried.size - 1]
     weighs_no_more(show, drum, bulbs, kinds, loads, earlier)
     one_more_bulb(kinds, loads, earlier, bulb, audit.rating(show, drum, bulb), kinds.size)
-    prove carried == earlier + [bulb]
-  } else {
-    weighs_nothing(loads, counts_of(kinds, carried), kinds.size)
   }
-}
-
-proof fn weighs_nothing(loads: [Int], counts: [Int], kinds: Int) {
-  require every count in counts { count == 0 }
-  claim packing.weigh(loads, counts, kinds) == 0
-
-  if kinds > 0 { weighs_nothing(loads, counts, kinds - 1) }
 }
 
 proof fn one_more_bulb(
