@@ -69,6 +69,9 @@ proof fn keys_differ(by_timing: Map<List<u64>, Size>, found: [Group], steps: Int
 proof fn same_key(key: [u64], other_key: [u64], a: BitSet, b: BitSet, steps: Int) {
   require is_key(key, a, steps), is_key(other_key, b, steps)
   claim if agree(a, b, steps) { key == other_key }
+
+  // Without this, the proof takes seconds to find.
+  if not agree(a, b, steps) { return }
 }
 
 proof fn bounds_add_up(
