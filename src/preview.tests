@@ -52,6 +52,11 @@ test "the bulbs fill the picture and are centered in it, wherever they are" (
   }
 }
 
+test "a design far from the origin is scaled by its own longer side" {
+  made = two_bulbs("-900,5000", each("-420,5100", "-800,5480"))
+  expect View(made.show, 64).scale == 0.1
+}
+
 test "a film lasts for one turn, unless it's given a length" {
   made = two_bulbs("0,0", "9,9")
   camera = Camera(made, 64, 25)

@@ -75,3 +75,11 @@ test "the steps are ruled and numbered, and copper is marked with its length" {
     <text class='length' x='245.62' y='55.90'>153.1</text>
     """
 }
+
+test "the page says how to print it and how to wrap it" {
+  expect shapes_of(drawn("d", "frame b"), ["note"]).lines() == [
+    "<text class='note' x='113.00' y='13.00'>Print at full size: this bar is 100 mm.</text>",
+    "<text class='note' x='10.00' y='20.00'>{instructions[0]}</text>",
+    "<text class='note' x='10.00' y='25.00'>{instructions[1]}</text>",
+  ]
+}
