@@ -48,11 +48,18 @@ the same timing over a turn form a group, even across panels, and each group is 
 
 ## What's proved, checked and tested
 
-**Proved** for every design, once it has been read:
+The proofs start from a design that has been read, and end at its plan (src/plan.stet). They say
+nothing of reading the text or writing the files, or of whether a design gets a plan at all.
+
+**Proved** of every plan:
 - Panels that share a drum return to their first frames together at the end of each turn, and none
   skips a frame (src/turn.stet).
-- A track's strips cover just the steps of its timing, and no two are side by side within a turn
-  (src/strips.stet).
+- No wiring of a drum that keeps the three rules below has fewer circuits than the plan's lower
+  bound. `plan` says "the fewest possible" when it meets that bound, and otherwise that at most the
+  difference could be saved. Printing those words is only tested. The proof is in src/*_proof.stet,
+  and takes each panel to stay on the drum that the design gave it.
+- A track's strips are in order within the turn, and no two are side by side, except across the
+  seam.
 
 **Checked on every run,** before anything is written. It's proved that the check (src/audit.stet)
 means just this, and that no plan can be made without passing it:
@@ -60,14 +67,21 @@ means just this, and that no plan can be made without passing it:
 - Its circuit's strips cover exactly the steps in which the artist drew it lit.
 - No circuit is over the load limit.
 
+It's also proved that splitting a group by load neither loses nor repeats a bulb, and that the
+group's strips cover just its timing. Finding the groups is only tested, against a plain version.
+
 **Only tested:**
-- That the grouping and packing pass that check, and that they use the fewest circuits. Both are
-  compared with slow, plain versions. Packing mixed wattages is NP-hard, so its search can give up,
-  mostly when a bulb takes a large share of the limit. `plan` then says how many circuits might still
-  be saved, in place of "the fewest possible".
+- That a design which can be built is accepted, and that a turn has no more steps than it needs.
+- That the packing meets its lower bound. It's compared with exact answers on groups of up to 200
+  bulbs of two wattages, and smaller groups of up to six. Packing mixed wattages is NP-hard, so the
+  search can give up, mostly when a bulb takes a large share of the limit. The bound is still true
+  then, but the saving that `plan` mentions may be out of reach.
 - Reading a design, the gears (within 0.1% of the frame time), the copper's measurements, the glow,
-  and all the files that are written. test/as_built.py rebuilds 100,000 bulbs from the wiring list
-  and the templates alone, and compares them with the drawing.
+  all that's printed or written, and that an output never replaces the design.
+
+Two scripts read the built program's files as their users would. test/as_built.py rebuilds 100,000
+bulbs from the wiring list and from where the copper lies on the templates, and test/as_filmed.py
+plays the films of three drums. Both compare what they see with the artist's frames.
 
 On four cores, a million bulbs in 240 frames are planned in about a second, and filmed at about 30
 pictures a second.
