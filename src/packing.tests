@@ -61,6 +61,20 @@ test "a search that gives up doesn't call its split the best" {
   expect packing.circuits.size == 3 and packing.at_least == 2
 }
 
+test "a large group gets no circuit that it could do without" {
+  // 22 circuits of 4 x 25 W and 2 x 5 W, 45 of 2 x 25 W and 4 x 15 W, and 9 of 3 x 25 W and 5 x 7 W
+  // are all full, and 3 more take the rest.
+  packing = Problem { limit: 110, loads: [25, 15, 7, 5] }.pack([209, 180, 48, 79])
+  expect packing.circuits.size == 79 and packing.at_least == 79
+}
+
+test "a large group isn't said to have a saving that's out of reach" {
+  // If a 7 W bulb is worth 5 and a 3 W bulb 2, no circuit is worth more than 42. These come to
+  // 7,381, which is more than 175 circuits could take.
+  packing = Problem { limit: 60, loads: [7, 3] }.pack([1267, 523])
+  expect packing.circuits.size == 176 and packing.at_least == 176
+}
+
 test "it needs as few circuits as the plain version" (seed: u64, effort: u8) {
   var rng = random.new(seed), loads = List<Milliwatts>(), counts = List<Int>(), load = 18
   for _ in 0..1 + rng.below(4) {
