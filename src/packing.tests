@@ -134,3 +134,26 @@ test "it finds the fewest circuits, and says so, for groups of up to 200 bulbs" 
   (packing, fewest) = (problem.pack(counts), fewest_by_table(problem, counts))
   expect packing.circuits.size == fewest and packing.at_least == fewest
 }
+
+// Bulbs and limits that a shop would sell, with anything from one bulb of a kind to thousands.
+fn ordinary_group(seed: u64) -> (Problem, Counts) {
+  var rng = random.new(seed), loads: List<Milliwatts> = [5, 7, 9, 11, 15, 18, 25, 40, 60, 75, 100]
+  rng.shuffle(edit loads)
+  loads.truncate(2 + rng.below(5))
+  counts = List.filled_by(loads.size, _ => 1 + rng.below([10, 300, 3000][rng.below(3)]))
+  (Problem { limit: 100 + 10 * rng.below(41), loads: loads.sorted().reversed() }, counts)
+}
+
+// No model reaches groups of this size, but the bound is proved, so a split that meets it is best.
+test "an ordinary group of any size gets the fewest circuits, and says so" {
+  (problem, counts) = ordinary_group(u64(each(0..60)))
+  packing = problem.pack(counts)
+  expect is_sound(problem, counts, packing) and packing.circuits.size == packing.at_least
+}
+
+// A rare group can't meet the bound at all, but none is known that needs two more circuits.
+test "no ordinary group is more than one circuit above its bound" (seed: u64) {
+  (problem, counts) = ordinary_group(seed)
+  packing = problem.pack(counts)
+  expect packing.circuits.size - packing.at_least <= 1
+}
