@@ -73,9 +73,10 @@ group's strips cover just its timing. Finding the groups is only tested, against
 **Only tested:**
 - That a design which can be built is accepted, and that a turn has no more steps than it needs.
 - That the packing meets its lower bound. It's compared with exact answers on groups of up to 200
-  bulbs of two wattages, and smaller groups of up to six. Packing mixed wattages is NP-hard, so the
-  search can give up, mostly when a bulb takes a large share of the limit. The bound is still true
-  then, but the saving that `plan` mentions may be out of reach.
+  bulbs, and with the bound on groups of thousands, of up to six everyday wattages. Packing mixed
+  wattages is NP-hard, so it can still fall short: rarely and by one circuit with such bulbs, and by
+  more if a group has dozens of finely graded wattages. The bound is still true then, but the saving
+  that `plan` mentions may be out of reach.
 - Reading a design, the gears (within 0.1% of the frame time), the copper's measurements, the glow,
   all that's printed or written, and that an output never replaces the design.
 

@@ -2,7 +2,8 @@
 //
 // That's bin packing. A group has many bulbs but few different loads, so this works on a count of
 // each load. A greedy split usually meets the lower bound, and a search takes over if it doesn't.
-part bound_proof, search_proof
+// If there are too many bulbs for that to finish, pricing.stet works out most of the circuits.
+part pricing, bound_proof, search_proof, pricing_proof
 
 import ./design { Milliwatts }
 
@@ -67,6 +68,19 @@ pub fn Problem.pack(self, bulbs: Counts, effort: Int = usual_effort) -> Packing 
   claim @splits(result.circuits, bulbs)
   claim @needs(bulbs, result.at_least)
 
+  found = @pack_by_search(bulbs, effort)
+  if found.circuits.size == found.at_least {
+    found
+  } else {
+    @improve_by_price(found, bulbs, effort)
+  }
+}
+
+fn Problem.pack_by_search(self, bulbs: Counts, effort: Int) -> Packing {
+  proved require @is_counts(bulbs)
+  claim @splits(result.circuits, bulbs)
+  claim @needs(bulbs, result.at_least)
+
   var best = Packing { circuits: @greedy(bulbs), at_least: @lower_bound(bulbs) }
   var low = best.at_least, target = best.at_least
   while low < best.circuits.size {
@@ -85,8 +99,14 @@ pub fn Problem.pack(self, bulbs: Counts, effort: Int = usual_effort) -> Packing 
 fn Problem.load_of(self, bulbs: [Int]) -> Int {
   claim result == weigh(@loads, bulbs, @loads.size)
 
+  weight_of(@loads, bulbs)
+}
+
+fn weight_of(weights: [Int], counts: [Int]) -> Int {
+  claim result == weigh(weights, counts, weights.size)
+
   var total = 0
-  for kind, load in @loads { total += load * bulbs[kind] }
+  for kind, weight in weights { total += weight * counts[kind] }
   total
 }
 

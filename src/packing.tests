@@ -57,8 +57,22 @@ test "the search can show that the lower bound is out of reach" {
 }
 
 test "a search that gives up doesn't call its split the best" {
-  packing = Problem { limit: 100, loads: [40, 30] }.pack([2, 4], effort: 0)
+  packing = Problem { limit: 100, loads: [40, 30] }.pack_by_search([2, 4], 0)
   expect packing.circuits.size == 3 and packing.at_least == 2
+}
+
+test "loads that are too finely graded to price keep the search's split" {
+  problem = Problem { limit: 1_000_000_000, loads: [399_999_999, 300_000_000] }
+  packing = problem.pack([2, 4], effort: 0)
+  expect packing.circuits.size == 3 and packing.at_least == 2
+}
+
+test "circuits are held back from the mix if the bulbs left over don't share well" {
+  problem = Problem { limit: 150, loads: [100, 60, 40, 25, 15] }
+  counts: Counts = [761, 1168, 848, 1227, 844]
+  priced = problem.price(counts) else panic("the loads are coarse")
+  expect problem.round_down(priced.batches, 0, counts, usual_effort).size == 1523
+  expect problem.pack(counts).circuits.size == 1522
 }
 
 test "a large group gets no circuit that it could do without" {
