@@ -20,4 +20,7 @@ def plan(wattages, most_bulbs, limit):
     subprocess.check_output([os.environ["PROGRAM"], "plan", name], timeout=PATIENCE)
 
 
-plan(wattages=4000, most_bulbs=1, limit=200)
+# From a few wattages with many bulbs to the opposite, and from 3 bulbs on a circuit to thousands.
+for wattages, most_bulbs in [(3, 200_000), (12, 3000), (60, 300), (300, 30), (1000, 30), (4000, 1)]:
+    for limit in (200, 1000, 300_000):
+        plan(wattages, most_bulbs, limit)
