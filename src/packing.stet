@@ -10,6 +10,10 @@ import ./design { Milliwatts }
 // The problem is NP-hard, so a search gives up after this many more tries than it has circuits.
 const usual_effort = 200_000
 
+// A search's bounds make at most this many passes, so that a try's time doesn't grow as the square
+// of the number of kinds.
+const most_passes = 32
+
 // How many bulbs there are of each of the problem's loads.
 pub type Counts = List<Int>
 
@@ -110,12 +114,15 @@ fn weight_of(weights: [Int], counts: [Int]) -> Int {
   total
 }
 
-fn Problem.lower_bound(self, bulbs: [Int]) -> Int {
+// This makes a pass for each kind that has bulbs, or with a stride, for just some of them.
+fn Problem.lower_bound(self, bulbs: [Int], stride: Int = 1) -> Int {
   claim if @is_counts(bulbs) { @needs(bulbs, result) }
 
-  var bound = 0
-  for last in 0..@loads.size {
-    if bulbs[last] != 0 { bound = max(bound, @bound_down_to(bulbs, last)) }
+  var bound = 0, next = @loads.size
+  for last in reverse 0..@loads.size {
+    if bulbs[last] == 0 or last > next { continue }
+    bound = max(bound, @bound_down_to(bulbs, last))
+    next = last - stride
   }
 
   bound
@@ -204,6 +211,7 @@ fn Problem.search(self, take left: Counts, target: Int, effort: Int) -> Outcome 
   spec bulbs = left
   var path = List<Attempt>(), attempt = Attempt { filling: @first_filling(left) }
   var too_few = Map<Counts, Int>()  // The most circuits that have proved too few for these bulbs.
+  stride = left.size.ceil_div(most_passes)
   for _ in 0..effort + target {
     invariant @leads_to(path, left, bulbs, target) and @is_remembered(too_few)
     invariant @is_open(attempt, left, target - path.size)
@@ -218,7 +226,7 @@ fn Problem.search(self, take left: Counts, target: Int, effort: Int) -> Outcome 
       }
 
       spare = target - path.size - 1
-      if @lower_bound(left) <= spare and (too_few.get(left) else 0) < spare {
+      if @lower_bound(left, stride) <= spare and (too_few.get(left) else 0) < spare {
         path.push(replace(edit attempt, Attempt { filling: @first_filling(left) }))
         continue
       }
