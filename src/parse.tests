@@ -68,6 +68,32 @@ test "a panel may go back to an earlier drum" {
   expect drums[1].bulbs.size == 1 and drums[1].panels.map(panel => panel.name) == ["q"]
 }
 
+// Keyboards type the Bengali letter য় as one character or as two, which look just the same.
+const spellings: [Str] = ["পা\u{9df}", "পা\u{9af}\u{9bc}"]
+
+test "statements make one part, however their name's letters were typed" {
+  (one, other) = (each(spellings), each(spellings))
+  drum = parse("{head}bulbs {one} red 0,0\nbulbs {other} red 1,0\nframe {one}").drums[0]
+  expect drum.panels[0].frames[0].list() == [0, 1]
+  expect drum.parts == [Part { name: one, first_bulb: 0, bulb_count: 2 }]
+}
+
+test "any name is found, and can't be defined again, however its letters were typed" {
+  (one, other) = (each(spellings), each(spellings))
+  text = """
+    limit 5
+    lamp {one} watts=1
+    drum {one}
+    panel {one} drum={other}
+    bulbs {one} {other} 0,0
+    bulbs last {other} 0,0
+    frame {other}
+    """
+  expect complaint(text) == "accepted"
+  again = each("lamp _ watts=1", "drum _", "panel _ drum=_", "bulbs _ _ 0,0")
+  expect complaint("{text}\n{again.replace("_", other)}").starts_with("8: there's already a")
+}
+
 test "a mistake is reported with its line" {
   expect complaint("") == "0: there's no panel"
   expect complaint(head) == "4: panel p has no bulbs"
