@@ -1,5 +1,6 @@
 // Reads a design file, which has one statement on each line. README.md describes them.
 import bitset { BitSet }
+import unicode
 import ./design { Bulb, Design, Drum, Lamp, Milliwatts, Panel, Part, Point, Rpm }
 import ./shapes { Shape }
 import ./values { Mistake, usage }
@@ -30,18 +31,21 @@ type Draft {
   frames: List<BitSet> = [],
 }
 
+// The keys are in NFC, since a letter such as য় can be typed as one character or as two.
 type Names { kind: Text, indexes: Map<Text, Size> = Map() }
 
+fn Names.get(self, word: Str) -> Size? { @indexes.get(unicode.nfc(word)) }
+
 fn Names.define(edit self, word: Str, index: Size) {
-  if @indexes.has(word) {
+  if @get(word) is not none {
     fail Mistake { message: "there's already a {@kind} named {word}" }
   }
 
-  @indexes[values.name(word)] = index
+  @indexes[unicode.nfc(values.name(word))] = index
 }
 
 fn Names.find(self, word: Str) -> Size {
-  @indexes.get(word) else fail Mistake { message: "no {@kind} named {word} comes before this" }
+  @get(word) else fail Mistake { message: "no {@kind} named {word} comes before this" }
 }
 
 pub fn parse(text: Str) -> Design {
@@ -149,7 +153,7 @@ fn Parser.finish_panel(edit self, take draft: Draft) {
 
 // Statements that follow one another with the same name make one part.
 fn Draft.add_bulbs(edit self, edit drum: Drum, name: Str, lamp: Size, points: [Point]) {
-  if @part_names.indexes.get(name) != drum.parts.size - 1 {
+  if @part_names.get(name) != drum.parts.size - 1 {
     @part_names.define(name, drum.parts.size)
     drum.parts.push(Part { name, first_bulb: drum.bulbs.size, bulb_count: 0 })
   }
