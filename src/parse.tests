@@ -94,6 +94,15 @@ test "any name is found, and can't be defined again, however its letters were ty
   expect complaint("{text}\n{again.replace("_", other)}").starts_with("8: there's already a")
 }
 
+test "a # in the middle of a word doesn't hide the rest of its line" {
+  gate = "drum gate#2 frame=100\npanel q drum=gate#2 at=500,0\nbulbs dot red 0,0\nframe dot"
+  drum = parse("{row}frame\n{gate}").drums[1]
+  expect drum.frame_time == 100 and drum.bulbs[0].position.x == 500.0
+  expect complaint("{row}frame row#1 row#2") == "6: no part named row#1 comes before this"
+  expect complaint("lamp a watts=1 color=#ff0000")
+    == "1: expected a color such as ffb020, but found \"#ff0000\""
+}
+
 test "a mistake is reported with its line" {
   expect complaint("") == "0: there's no panel"
   expect complaint(head) == "4: panel p has no bulbs"
