@@ -103,6 +103,36 @@ test "a # in the middle of a word doesn't hide the rest of its line" {
     == "1: expected a color such as ffb020, but found \"#ff0000\""
 }
 
+// Returns the design with its names taken out.
+fn read_with_names(lamp: Str, drum: Str, panel: Str, part: Str) -> Design {
+  var read = parse("""
+    limit 5
+    lamp {lamp} watts=2 warm=7  # a comment
+    drum {drum} frame=100 #another
+    panel {panel} drum={drum} at=5,5
+    bulbs {part} {lamp} 0,0 1,0 2,0
+    frame {part}:1 {part}:3
+    """)
+  read.lamps[0].name = ""
+  read.drums[0].name = ""
+  read.drums[0].panels[0].name = ""
+  read.drums[0].parts[0].name = ""
+  read
+}
+
+test "whatever sign a name has in it, the design means the same or is refused" {
+  var names: List<Text> = ["a", "b", "c", "d"]
+  plain = read_with_names(names[0], names[1], names[2], names[3])
+  sign = Char(u8(each(33..127)))
+  names[each(0..4)] += "{sign}1"
+  odd = read_with_names(names[0], names[1], names[2], names[3]) catch _ {
+    expect not sign.is_digit()
+    return
+  }
+
+  expect odd == plain
+}
+
 test "a mistake is reported with its line" {
   expect complaint("") == "0: there's no panel"
   expect complaint(head) == "4: panel p has no bulbs"
