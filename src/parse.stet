@@ -51,7 +51,7 @@ fn Names.find(self, word: Str) -> Size {
 pub fn parse(text: Str) -> Design {
   var parser = Parser {}, draft: Draft? = none
   for index, line in text.lines() {
-    words = line.cut('#').0.words().list()
+    words = words_before_comment(line)
     keyword = words.first() else continue
     if keyword == "panel" and draft.take() is some(done) { parser.finish_panel(done) }
     parser.read(Statement { line: index + 1, keyword, words: words[1..] }, edit draft) catch e {
@@ -71,6 +71,12 @@ pub fn parse(text: Str) -> Design {
     lamps: take parser.lamps,
     drums: take parser.drums,
   }
+}
+
+fn words_before_comment(line: Str) -> List<Str> {
+  var words = line.words().list()
+  if words.find_where(word => word.starts_with("#")) is some(comment) { words.truncate(comment) }
+  words
 }
 
 fn Parser.read(edit self, statement: Statement, edit draft: Draft?) {
