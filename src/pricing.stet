@@ -51,8 +51,6 @@ fn Problem.round_down(
     invariant @is_counts(left) and @splits(circuits, minus(old left, left))
 
     for _ in held_back..batch.circuits.to_int_clamped() {
-      invariant @is_counts(left) and @splits(circuits, minus(old left, left))
-
       if not @can_take(batch.filling, left) { break }  // A float may be a little too high.
       take_out(edit left, batch.filling)
       circuits.push(batch.filling)
@@ -86,8 +84,6 @@ fn Problem.price(self, bulbs: [Int]) -> Priced? {
 
   var mix = Mix(bulbs), at_least = 0
   for _ in 0..rounds {
-    invariant @needs(bulbs, at_least)
-
     prices = mix.prices()
     worths = worths_up_to(room, sizes, prices)
     dearest = worths[room]

@@ -43,7 +43,6 @@ proof fn price_bound_holds(
     weighs_nothing(circuit, bulbs.size)
   }
 
-  weighs_nothing(bulbs, bulbs.size)
   by_weight(problem, bulbs, [], prices, capacity, bulbs.size, bound)
 }
 
@@ -78,15 +77,12 @@ proof fn is_worth_no_more(
   decreases (kinds, count_at(circuit, kinds - 1))
   claim weigh(prices, circuit, kinds) <= count_at(worths, space)
 
-  weight_grows(sizes, circuit, 0, kinds)
   if kinds == 0 { return }
   spec kind = kinds - 1
   if circuit[kind] == 0 {
     is_worth_no_more(worths, sizes, prices, circuit, kind, space)
   } else {
     spec fewer = circuit.with_item_at(kind, circuit[kind] - 1)
-    weigh_with(sizes, circuit, kind, circuit[kind] - 1, kinds)
-    weigh_with(prices, circuit, kind, circuit[kind] - 1, kinds)
     weight_grows(sizes, fewer, 0, kinds)
     is_worth_no_more(worths, sizes, prices, fewer, kinds, space - sizes[kind])
   }
