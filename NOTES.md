@@ -7,6 +7,12 @@
   fewer circuits. It does mean a wire from one panel to the other.
 - Is the load limit about steady power? Here it's the sum of the bulbs' rated watts. The surge of a
   cold filament isn't counted, so the limit has to leave room for it.
+- Should bulbs that are always lit need a drum at all? Here they get a track of their own drum, and
+  the fewest circuits are counted a drum at a time. Wired straight to the supply, they would need no
+  track, and those of different drums could share a circuit.
+- Should the wiring list guard its names against a spreadsheet? Here it only marks those that could
+  run as formulas. So Excel may show a part named 1-2 as a date, or circuit 1:5 of a drum named 1 as
+  a time. Marking those too would put a visible ' before them.
 
 ## Rules that must always hold
 1. Every bulb is on exactly one circuit.
@@ -26,6 +32,7 @@
 - Watts run from 0.001 to 1,000,000, times from 1 to 60,000 ms, a drum's sizes from 1 to 10,000 mm,
   and the motor from 1 to 10,000 rpm. A shape has up to a million bulbs, and a coordinate is within
   a billion of 0.
+- Case counts in a name, but whether a letter was typed as one character or as two doesn't.
 - A frame lights only bulbs that were placed above it in the file.
 - A closed line or curve, or a full circle, has one bulb where its ends meet.
 - Gears have 12 to 96 teeth. If they can't give the frame time exactly, `plan` and the preview use

@@ -75,9 +75,10 @@ group's strips cover just its timing. Finding the groups is only tested, against
 - That a design which can be built is accepted, and that a turn has no more steps than it needs.
 - That the packing meets its lower bound. It's compared with exact answers on groups of up to 200
   bulbs, and with the bound on groups of thousands, of up to six everyday wattages. Packing mixed
-  wattages is NP-hard, so it can still fall short: rarely and by one circuit with such bulbs, and by
-  more if a group has dozens of finely graded wattages. The bound is still true then, but the saving
-  that `plan` mentions may be out of reach.
+  wattages is NP-hard, so a group can still miss its bound: rarely and by one circuit with such
+  bulbs, and by more if it has dozens of finely graded wattages. The bound is still true then, but
+  the saving that `plan` mentions may be out of reach.
+- That planning ends soon. test/in_time.py tries groups of up to 4,000 wattages.
 - Reading a design, the gears (within 0.1% of the frame time), the copper's measurements, the glow,
   all that's printed or written, and that an output never replaces the design.
 
@@ -85,5 +86,6 @@ Two scripts read the built program's files as their users would. test/as_built.p
 bulbs from the wiring list and from where the copper lies on the templates, and test/as_filmed.py
 plays the films of three drums. Both compare what they see with the artist's frames.
 
-On four cores, a million bulbs in 240 frames are planned in about a second, and filmed at about 30
-pictures a second.
+On four cores, a million bulbs in 240 frames are planned in one to three seconds, and filmed at 10
+to 30 pictures a second. A group that's hard to pack adds up to a second, or 15 s if it has
+thousands of wattages.
