@@ -1,29 +1,31 @@
 # Notes
 
 ## Open questions
-- The spec gives no file formats. A design is a text file, the wiring list is CSV, the templates are
-  SVG and the preview is GIF.
-- May one circuit feed bulbs on two panels? Here it may, if they share a drum, since that takes
-  fewer circuits. It does mean a wire from one panel to the other.
-- Is the load limit about steady power? Here it's the sum of the bulbs' rated watts. The surge of a
-  cold filament isn't counted, so the limit has to leave room for it.
-- Should bulbs that are always lit need a drum at all? Here they get a track of their own drum, and
-  the fewest circuits are counted a drum at a time. Wired straight to the supply, they would need no
-  track, and those of different drums could share a circuit.
-- Should the wiring list guard its names against a spreadsheet? Here it only marks those that could
-  run as formulas. So Excel may show a part named 1-2 as a date, or circuit 1:5 of a drum named 1 as
-  a time. Marking those too would put a visible ' before them.
+- Does a drum with no tracks still count as a drum? Nobody has to build it, but the ticket only takes
+  it out of the drawings. So `plan` still gives its gears, its diameter still has to suit its steps,
+  and its turn can still set a film's length.
 
 ## Rules that must always hold
 1. Every bulb is on exactly one circuit.
-2. A bulb is powered in exactly the frames in which the artist drew it lit.
+2. A bulb, direct or not, is powered in exactly the frames in which the artist drew it lit.
 3. No circuit draws more than the load limit.
 4. Panels that share a drum return to their first frames together, and none skips a frame to do so.
 5. There are as few circuits as the animation and the limit allow, or else the plan says how many
    might still be saved.
+6. A circuit may span one drum's panels, but never two drums, even if it's direct.
+7. With feeds, every circuit is on exactly one, which is its drum's if that names one. No feed ever
+   draws more than its rating, wherever each drum is in its turn.
+8. A printed peak is never exceeded, and some position of the drums reaches it.
+9. With at most three feeds and twelve free circuits, the greatest fullness is the least possible.
+   Otherwise it's no worse than placing the heaviest circuit first, as README.md describes.
+10. Every command and run gives a design the same sharing.
 
 ## Other rules
-- Every circuit has a track, even one that's always lit (a full ring) or never lit (bare wood).
+- Every circuit that isn't direct has a track, even one that's always lit (a full ring) or never lit
+  (bare wood). A track keeps its circuit's name, so a template's numbers skip the direct circuits.
+- In a film, the drums that have tracks share the band below the panels. If none has, it's empty.
+- A never-lit circuit is on a feed too. Its watts count as connected, and toward no peak.
+- The wiring list marks only those names that a spreadsheet could run as formulas.
 - A drum is as long as its tracks need. Nothing limits that, and `plan` prints it.
 - A strip is shorter than its steps by half a brush at each end, since a brush conducts as soon as
   its edge touches. Copper covers 60% of a track's pitch.
