@@ -36,7 +36,7 @@ brackets may be left out, and show their defaults.
 | `limit WATTS` | The most that one circuit may draw. |
 | `motor RPM` | The speed of the motor that drives all the drums. It's 1440 if left out. |
 | `lamp NAME watts=W [color=ffd9a0] [warm=40] [cool=120]` | A kind of bulb, with the times that its filament takes to go 63% of the way to hot and to cold. |
-| `drum NAME [frame=250] [diameter=150] [brush=3] [pitch=15]` | A drum: a frame's time, its size, the length of a brush's contact, and the spacing of its tracks. |
+| `drum NAME [frame=250] [diameter=150] [brush=3] [pitch=15] [steady=track]` | A drum: a frame's time, its size, the length of a brush's contact, and the spacing of its tracks. With `steady=direct`, its always-lit circuits are wired straight to the supply, and have no tracks. |
 | `panel NAME drum=DRUM [at=0,0]` | Starts a panel. The statements below belong to the latest one. |
 | `bulbs PART LAMP X,Y ...` | Bulbs at these points. Statements in a row with the same PART make one part. |
 | `line PART LAMP COUNT X,Y X,Y ...` | Bulbs spaced evenly along straight lines. |

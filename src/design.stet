@@ -27,10 +27,14 @@ pub data Drum {
   diameter: Millimeters,
   brush: Millimeters,  // how much of the circumference a brush touches at once
   pitch: Millimeters,  // from the middle of one track to the middle of the next
+  steady: Steady = :track,
   panels: List<Panel> = [],
   parts: List<Part> = [],
   bulbs: List<Bulb> = [],
 }
+
+// How a drum's always-lit circuits get their power: by a full ring, or straight from the supply.
+pub type Steady = track | direct
 
 // A frame is the set of bulbs that are lit, counted from `first_bulb`.
 pub data Panel { name: Text, first_bulb: Size, bulb_count: Size, frames: List<BitSet> }

@@ -20,13 +20,17 @@ type Row { height: F64, is_axle: Bool, step: Int }
 // Returns the pixels, row by row, as 0xRRGGBB.
 pub fn draw(made: Plan, seconds: F64, width: Size, height: Size) -> List<u32> {
   var pixels = List.filled(width * height, background)
-  for at, mechanism in made.mechanisms {
-    (left, right) = (at * width / made.mechanisms.size, (at + 1) * width / made.mechanisms.size)
+  drawn = made.drums_with_tracks()
+  for place, at in drawn {
+    mechanism = made.mechanisms[at]
+    tracks = mechanism.tracks(made.show.drums[at])
+    (left, right) = (place * width / drawn.size, (place + 1) * width / drawn.size)
     position = simulation.position(made.show, mechanism, seconds)
     for y in 0..height {
       row = row_at(height / 2 - y, height, position, mechanism.steps) else continue
       for x in left..right {
-        pixels[y * width + x] = color_at(mechanism, row, (F64(x - left) + 0.5) / F64(right - left))
+        across = (F64(x - left) + 0.5) / F64(right - left)
+        pixels[y * width + x] = color_at(mechanism, tracks, row, across)
       }
     }
   }
@@ -45,15 +49,15 @@ fn row_at(above_middle: Int, band_height: Size, position: F64, steps: Size) -> R
 }
 
 // `across` goes from 0 to 1 over the drum's share of the picture.
-fn color_at(mechanism: Mechanism, row: Row, across: F64) -> u32 {
-  circuits = mechanism.wiring.circuits
-  tracks = (across - axle_share) / (1.0 - 2.0 * axle_share) * F64(circuits.size)
-  track = tracks.floor().to_int() else panic("a share is finite")
-  circuit = circuits.get(track) else {
+fn color_at(mechanism: Mechanism, tracks: [Size], row: Row, across: F64) -> u32 {
+  along = (across - axle_share) / (1.0 - 2.0 * axle_share) * F64(tracks.size)
+  track = along.floor().to_int() else panic("a share is finite")
+  index = tracks.get(track) else {
     return if row.is_axle and (across - 0.5).abs() < 0.4 { steel } else { background }
   }
 
-  off_center = (tracks - F64(track) - 0.5).abs()
+  circuit = mechanism.wiring.circuits[index]
+  off_center = (along - F64(track) - 0.5).abs()
   is_copper = off_center < 0.3 and strips.has_power(circuit.strips, row.step)
   if row.is_axle {
     return if is_copper { spark } else { steel }

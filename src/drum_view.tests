@@ -43,3 +43,23 @@ test "a point half way up the drum is a twelfth of a turn from the brushes" {
 }
 
 expect shade(0xff_80_02, 1.0) == 0xff_80_02 and shade(0xff_80_02, 0.5) == 0x7f_40_01
+
+test "the drums look as if the direct circuits, and a drum with no others, weren't there" {
+  without = Plan(parse.parse("""
+    limit 5
+    motor 60
+    lamp a watts=5
+    drum d frame=1000
+    panel p drum=d
+      bulbs b a 0,0 1,0 2,0
+      frame b:1
+      frame b:2
+    """))
+  seconds = each(0.3, 1.6)
+  expect draw(samples.direct_circuits(), seconds, 60, 10) == draw(without, seconds, 60, 10)
+}
+
+test "nothing is drawn if no drum has a track" {
+  text = "limit 5\nlamp a watts=5\ndrum d steady=direct\npanel p drum=d\nbulbs b a 0,0\nframe b"
+  expect draw(Plan(parse.parse(text)), 0.1, 40, 10) == List.filled(400, background)
+}

@@ -127,15 +127,17 @@ fn Parser.add_lamp(edit self, words: [Str]) {
 }
 
 fn Parser.add_drum(edit self, words: [Str]) {
-  [name, ..] = words else fail usage("drum NAME [frame=MS] [diameter=MM] [brush=MM] [pitch=MM]")
+  form = "drum NAME [frame=MS] [diameter=MM] [brush=MM] [pitch=MM] [steady=track|direct]"
+  [name, ..] = words else fail usage(form)
   @drum_names.define(name, @drums.size)
-  given = values.settings(words[1..], ["frame", "diameter", "brush", "pitch"])
+  given = values.settings(words[1..], ["frame", "diameter", "brush", "pitch", "steady"])
   @drums.push(Drum {
     name,
     frame_time: values.milliseconds(given.get("frame") else "250"),
     diameter: values.millimeters(given.get("diameter") else "150"),
     brush: values.millimeters(given.get("brush") else "3"),
     pitch: values.millimeters(given.get("pitch") else "15"),
+    steady: values.steady(given.get("steady") else "track"),
   })
 }
 

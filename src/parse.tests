@@ -32,6 +32,13 @@ test "a setting that's left out has the value that README.md gives" {
   expect read.motor == 1440
   expect lamp.color == [0xff, 0xd9, 0xa0] and (lamp.warm, lamp.cool) == (40, 120)
   expect (drum.frame_time, drum.diameter, drum.brush, drum.pitch) == (250, 150, 3, 15)
+  expect drum.steady == :track
+}
+
+test "a drum says how its always-lit circuits are wired" {
+  word = each("track", "direct")
+  text = "{row}frame".replace("drum d\n", "drum d steady={word}\n")
+  expect parse(text).drums[0].steady.name == word
 }
 
 fn lit_by(words: Str) -> List<Size> {
@@ -157,6 +164,7 @@ test "a value out of its range is refused" {
     "limit 1.0005",
     "motor 0",
     "drum e frame=0",
+    "drum e steady=yes",
     "drum e diameter=10001",
     "lamp a watts=1 color=fff",
     "lamp a:b watts=1",

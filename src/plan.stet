@@ -2,9 +2,9 @@
 import ./audit
 import ./design { Design, Drum, watts_text }
 import ./gears { Train }
-import ./strips
+import ./strips { Strip }
 import ./turn
-import ./wiring { Wiring }
+import ./wiring { Circuit, Wiring }
 
 const ms_per_minute = 60_000
 
@@ -76,5 +76,47 @@ pub fn Mechanism.step_seconds(self, show: Design) -> F64 {
   60.0 / F64(show.motor) * @train.ratio() / F64(@steps)
 }
 
+// Whether a circuit is wired straight to the supply.
+pub fn is_direct(drum: Drum, steps: Size, circuit: Circuit) -> Bool {
+  // Leaving out the track never lights a bulb that the artist drew dark.
+  claim if result and audit.is_powered_as_drawn(drum, steps, circuit) {
+    every bulb in circuit.bulbs {
+      every step in 0..steps { audit.drawing(drum, bulb, step) == true }
+    }
+  }
+
+  claim if steps > 0 and strips.are_spaced(circuit.strips, steps) {
+    result
+      == (drum.steady is :direct and every step in 0..steps { audit.covers(circuit.strips, step) })
+  }
+
+  proof strips.full_ring(circuit.strips, steps)
+  drum.steady is :direct and circuit.strips == [Strip { start: 0, end: steps }]
+}
+
+// The index of the circuit on each of the drum's tracks.
+pub fn Mechanism.tracks(self, drum: Drum) -> List<Size> {
+  claim every at, circuit in @wiring.circuits {
+    result.has(at) == not is_direct(drum, @steps, circuit)
+  }
+
+  var tracks = List<Size>()
+  for at, circuit in @wiring.circuits {
+    if not is_direct(drum, @steps, circuit) { tracks.push(at) }
+  }
+
+  tracks
+}
+
+// The indexes of the drums that the template and the film show.
+pub fn Plan.drums_with_tracks(self) -> List<Size> {
+  var found = List<Size>()
+  for at, drum in @show.drums {
+    if not @mechanisms[at].tracks(drum).is_empty() { found.push(at) }
+  }
+
+  found
+}
+
 // The label that the plan, the wiring list and the template all use.
-pub fn circuit_name(drum: Drum, track: Int) -> Text { "{drum.name}:{track + 1}" }
+pub fn circuit_name(drum: Drum, index: Int) -> Text { "{drum.name}:{index + 1}" }

@@ -69,9 +69,8 @@ test "with several drums, it lasts for a turn of the slowest" {
   expect Camera(made, 64, 10).picture_count(none) == 30
 }
 
-// Shows each of the three drums' bulbs as its color, or as a dot if it's dark.
-fn lit_bulbs(seconds: F64) -> Text {
-  made = samples.three_drums()
+// Shows each of a sample's bulbs as its color, or as a dot if it's dark.
+fn lit_bulbs(made: Plan, seconds: F64) -> Text {
   pixels = Camera(made, 64, 25).pixels_at(seconds)
   places = [(8, 8), (32, 8), (8, 56), (32, 56), (56, 56), (56, 8)]
   places
@@ -86,8 +85,14 @@ fn lit_bulbs(seconds: F64) -> Text {
 
 test "each bulb follows its own drum" {
   tick = each(0..60)  // These are tenths of a second.
-  expect lit_bulbs(0.1 * F64(tick) + 0.05)
+  expect lit_bulbs(samples.three_drums(), 0.1 * F64(tick) + 0.05)
     == ["R.", ".R"][tick / 3 % 2] + ["GG.", "..R", "GGR"][tick / 10 % 3] + "G"
+}
+
+test "direct bulbs glow steadily, while the others follow their tracks" {
+  tick = each(0..40)
+  expect lit_bulbs(samples.direct_circuits(), 0.1 * F64(tick) + 0.05)
+    == ["RR...R", ".RR..R"][tick / 10 % 2]
 }
 
 fn three_drums_below(seconds: F64) -> List<u32> {

@@ -28,3 +28,22 @@ pub fn three_drums() -> Plan {
       frame wick
     """))
 }
+
+// The first drum is left with no tracks. The second has a direct circuit between two that blink,
+// and then one that's never lit.
+pub fn direct_circuits() -> Plan {
+  Plan(parse.parse("""
+    limit 10
+    motor 60
+    lamp red watts=5 color=ff0000 warm=5 cool=5
+    drum still frame=1000 diameter=900 steady=direct
+    drum gate frame=1000 diameter=20 brush=2 pitch=10 steady=direct
+    panel lantern drum=still at=500,500
+      bulbs wick red 0,0
+      frame wick
+    panel wink drum=gate
+      bulbs eye red 0,500 250,500 0,0 250,0
+      frame eye:1 eye:2
+      frame eye:2 eye:3
+    """))
+}

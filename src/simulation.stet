@@ -1,5 +1,6 @@
 // Runs a drum and its bulbs together. This follows the gears and the strips, and never looks at the
-// artist's frames, so a preview shows what would really be built.
+// artist's frames, so a preview shows what would really be built. A direct circuit glows just as if
+// it had a full ring.
 //
 // A filament's heat goes from 0 to 1. It closes in on 1 exponentially while its brush is on copper,
 // and on 0 otherwise. That has an exact solution, so any moment can be worked out by itself, and no
@@ -10,7 +11,7 @@ import ./strips { Strip }
 
 // All the bulbs of one lamp on one circuit glow alike. The rates are per step of the drum.
 pub type Filament {
-  pub readonly track: Size,
+  pub readonly circuit: Size,
   pub readonly lamp: Size,
   pub readonly bulbs: List<Size>,
   rates: Rates,
@@ -21,11 +22,11 @@ type Rates { warming: F64, cooling: F64 }
 
 pub fn filaments(show: Design, drum: Drum, mechanism: Mechanism) -> List<Filament> {
   var found = List<Filament>()
-  for track, circuit in mechanism.wiring.circuits {
+  for index, circuit in mechanism.wiring.circuits {
     for lamp, bulbs in circuit.bulbs.group_by(bulb => drum.bulbs[bulb].lamp) {
       rates = Rates(show.lamps[lamp], mechanism.step_seconds(show))
       heat_at_strips = rates.settle(circuit.strips, mechanism.steps)
-      found.push(Filament { track, lamp, bulbs, rates, heat_at_strips })
+      found.push(Filament { circuit: index, lamp, bulbs, rates, heat_at_strips })
     }
   }
 
@@ -38,7 +39,7 @@ pub fn position(show: Design, mechanism: Mechanism, seconds: F64) -> F64 {
 }
 
 pub fn Filament.heat(self, mechanism: Mechanism, at: F64) -> F64 {
-  track = mechanism.wiring.circuits[@track].strips
+  track = mechanism.wiring.circuits[@circuit].strips
   if track.is_empty() { return 0.0 }
 
   // Before this turn's first strip, the latest one is the last of the turn before.

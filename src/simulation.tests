@@ -46,7 +46,7 @@ test "bulbs that share a circuit each warm and cool as their own lamp does" {
     """))
   mechanism = made.mechanisms[0]
   [quick, slow] = filaments(made.show, made.show.drums[0], mechanism) else panic("two lamps")
-  expect quick.bulbs == [0] and slow.bulbs == [1] and quick.track == slow.track
+  expect quick.bulbs == [0] and slow.bulbs == [1] and quick.circuit == slow.circuit
   expect quick.heat(mechanism, 0.01).is_near(0.632, 0.001)
   expect slow.heat(mechanism, 0.05).is_near(0.632, 0.001)
   expect quick.heat(mechanism, 1.02).is_near(0.368, 0.001)

@@ -1,5 +1,6 @@
 // Lays out the copper on one track of a drum.
 import bitset { BitSet }
+import ./audit
 import ./design { Drum }
 import ./turn
 
@@ -14,6 +15,29 @@ pub data Span { from: F64, to: F64 }
 pub spec fn are_spaced(strips: [Strip], steps: Int) -> Bool {
   (every strip in strips { 0 <= strip.start < strip.end <= steps })
     and every i in 1..strips.size { strips[i - 1].end < strips[i].start }
+}
+
+// Spaced strips that cover a whole turn are one strip.
+pub proof fn full_ring(strips: [Strip], steps: Int) {
+  claim if steps > 0
+      and are_spaced(strips, steps)
+      and (every step in 0..steps { audit.covers(strips, step) }) {
+    strips.size == 1 and strips[0].start == 0 and strips[0].end == steps
+  }
+
+  if steps <= 0 or not are_spaced(strips, steps) or not audit.covers(strips, 0) { return }
+  prove every at in 1..strips.size { strips[0].end < strips[at].start } by {
+    follows_the_first(strips, steps, at)
+  }
+
+  prove not audit.covers(strips, strips[0].end)
+}
+
+proof fn follows_the_first(strips: [Strip], steps: Int, at: Int) {
+  require are_spaced(strips, steps), 0 < at < strips.size
+  claim strips[0].end < strips[at].start
+
+  if at > 1 { follows_the_first(strips, steps, at - 1) }
 }
 
 pub fn has_power(strips: [Strip], step: Int) -> Bool {

@@ -21,7 +21,7 @@ fn drum_facts(show: Design, drum: Drum, mechanism: Mechanism) -> Text {
   pairs = mechanism.train.pairs.map(pair => "{pair.driver} teeth drive {pair.driven}")
   var rows: List<List<Text>> = [
     ["Drum", drum.name],
-    ["Size", "{drum.diameter} mm across, {wired.circuits.size * drum.pitch} mm of tracks"],
+    ["Size", "{drum.diameter} mm across, {mechanism.tracks(drum).size * drum.pitch} mm of tracks"],
     ["Turn", "{mechanism.steps.with_noun("step", "steps")} of {step_ms} ms"],
     ["Gears", if pairs.is_empty() { "none, on the motor's shaft" } else { pairs.join(", then ") }],
   ]
@@ -46,12 +46,13 @@ expect circuit_count(12, 10) == "12, the fewest found; at most 2 could be saved"
 
 fn circuit_table(show: Design, drum: Drum, mechanism: Mechanism) -> Text {
   var rows: List<List<Text>> = [["Circuit", "Bulbs", "Watts", "Steps with power"]]
-  for track, circuit in mechanism.wiring.circuits {
+  for index, circuit in mechanism.wiring.circuits {
+    is_direct = plan.is_direct(drum, mechanism.steps, circuit)
     rows.push([
-      plan.circuit_name(drum, track),
+      plan.circuit_name(drum, index),
       "{circuit.bulbs.size}",
       watts_text(audit.load_of(show, drum, circuit)),
-      timing_chart(circuit.strips, mechanism.steps),
+      if is_direct { "direct" } else { timing_chart(circuit.strips, mechanism.steps) },
     ])
   }
 

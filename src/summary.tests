@@ -66,3 +66,16 @@ test "a step's time is the one that the gears give" {
   expect describe(made)
     .contains("1 step of 30011.111 ms\nGears     12 teeth drive 73, then 15 teeth drive 74\n")
 }
+
+test "a direct circuit has no chart, and takes up none of its drum" {
+  lines = describe(samples.direct_circuits()).lines().map(line => "{line}")
+  expect lines.filter(line => line.starts_with("Size") or line.contains("      5  ")) == [
+    "Size      900 mm across, 0 mm of tracks",
+    "still:1      1      5  direct",
+    "Size      20 mm across, 30 mm of tracks",
+    "gate:1       1      5  #.",
+    "gate:2       1      5  direct",
+    "gate:3       1      5  .#",
+    "gate:4       1      5  ..",
+  ]
+}

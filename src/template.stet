@@ -34,23 +34,27 @@ const instructions: List<Text> = [
 ]
 
 pub fn write<E>(made: Plan, add: fn([u8]) fails E) {
+  drawn = made.drums_with_tracks()
   var width = least_width, tops: List<F64> = [legend_height]
-  for at, drum in made.show.drums {
+  for place, at in drawn {
+    drum = made.show.drums[at]
     labels = letter_width * F64(drum.name.char_count() + 16)
     width = max(width, 2.0 * margin + max(turn.circumference(drum), 100.0) + labels)
-    tops.push(tops[at] + heading_height + length_of(drum, made.mechanisms[at]) + margin)
+    tops.push(tops[place] + heading_height + length_of(drum, made.mechanisms[at]) + margin)
   }
 
   (across, down) = (mm(width), mm(tops[tops.size - 1]))
   add(`<svg xmlns="http://www.w3.org/2000/svg" `)
   add("width=\"{across}mm\" height=\"{down}mm\" viewBox=\"0 0 {across} {down}\">\n")
   add(lines(legend()))
-  for at, drum in made.show.drums {
+  for place, at in drawn {
+    drum = made.show.drums[at]
     mechanism = made.mechanisms[at]
-    top = tops[at] + heading_height
+    top = tops[place] + heading_height
     add(lines(grid(drum, mechanism, top)))
-    for track in 0..mechanism.wiring.circuits.size {
-      add(lines(track_drawing(made.show, drum, mechanism, track, top)))
+    for track, index in mechanism.tracks(drum) {
+      middle = top + (F64(track) + 0.5) * F64(drum.pitch)
+      add(lines(track_drawing(made.show, drum, mechanism, index, middle)))
     }
   }
 
@@ -58,7 +62,7 @@ pub fn write<E>(made: Plan, add: fn([u8]) fails E) {
 }
 
 fn length_of(drum: Drum, mechanism: Mechanism) -> F64 {
-  F64(mechanism.wiring.circuits.size * drum.pitch)
+  F64(mechanism.tracks(drum).size * drum.pitch)
 }
 
 fn legend() -> List<Html> {
@@ -94,12 +98,11 @@ fn track_drawing(
   show: Design,
   drum: Drum,
   mechanism: Mechanism,
-  track: Int,
-  top: F64,
+  index: Int,
+  middle: F64,
 ) -> List<Html> {
-  circuit = mechanism.wiring.circuits[track]
-  middle = top + (F64(track) + 0.5) * F64(drum.pitch)
-  name = "{plan.circuit_name(drum, track)} ({watts_text(audit.load_of(show, drum, circuit))} W)"
+  circuit = mechanism.wiring.circuits[index]
+  name = "{plan.circuit_name(drum, index)} ({watts_text(audit.load_of(show, drum, circuit))} W)"
   var shapes: List<Html> = [
     label("track", margin + turn.circumference(drum) + 3.0, middle + 1.2, name),
   ]

@@ -83,3 +83,18 @@ test "the page says how to print it and how to wrap it" {
     "<text class='note' x='10.00' y='25.00'>{instructions[1]}</text>",
   ]
 }
+
+test "tracks close up over a direct circuit, and a drum with none takes no room" {
+  svg = svg_of(samples.direct_circuits())
+  expect svg.contains(`viewBox="0 0 210.00 90.00"`)
+  expect shapes_of(svg, ["heading", "edge", "track", "copper"]) == """
+    <rect class='edge' x='10.00' y='10.00' width='100.00' height='3.00'/>
+    <text class='heading' x='10.00' y='42.00'>gate: 20 mm drum, 2 mm brushes</text>
+    <rect class='edge' x='10.00' y='50.00' width='62.83' height='30.00'/>
+    <text class='track' x='75.83' y='56.20'>gate:1 (5 W)</text>
+    <rect class='copper' x='11.00' y='52.00' width='29.42' height='6.00'/>
+    <text class='track' x='75.83' y='66.20'>gate:3 (5 W)</text>
+    <rect class='copper' x='42.42' y='62.00' width='29.42' height='6.00'/>
+    <text class='track' x='75.83' y='76.20'>gate:4 (5 W)</text>
+    """
+}

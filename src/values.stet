@@ -1,5 +1,5 @@
 // Reads the words of one statement in a design file. Each number's range is checked here.
-import ./design { Milliseconds, Millimeters, Milliwatts, Point, Rpm, Watts }
+import ./design { Milliseconds, Millimeters, Milliwatts, Point, Rpm, Steady, Watts }
 
 const max_coordinate = 1e9
 
@@ -52,6 +52,10 @@ pub fn color(word: Str) -> [u8; 3] {
   }
 
   fail expected("a color such as ffb020", word)
+}
+
+pub fn steady(word: Str) -> Steady {
+  Steady.from_name(word) else fail expected("track or direct", word)
 }
 
 pub fn name(word: Str) -> Str {

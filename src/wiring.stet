@@ -9,7 +9,8 @@ import ./packing { Counts, Problem }
 import ./refine
 import ./strips { Strip }
 
-// A circuit has one track of the drum, and one brush.
+// A circuit has power in the steps that its strips cover. They lie on one track of the drum, under
+// one brush, unless the circuit is direct.
 pub data Circuit { bulbs: List<Size>, strips: List<Strip> }
 
 // No wiring of this drum has fewer than `at_least` circuits.
