@@ -6,6 +6,7 @@ circuits, the copper strips and the gears, and then films the drums and the glow
 
     stet build -o tmp/lightdrum
     tmp/lightdrum plan    examples/entrance.lights                      # drums, gears and circuits
+    tmp/lightdrum power   examples/entrance.lights                      # the load on the supply
     tmp/lightdrum wiring  examples/entrance.lights -o tmp/wiring.csv    # a row for each bulb
     tmp/lightdrum strips  examples/entrance.lights -o tmp/strips.svg    # full-size templates
     tmp/lightdrum preview examples/entrance.lights -o tmp/entrance.gif  # an animation
@@ -46,6 +47,14 @@ brackets may be left out, and show their defaults.
 
 A drum's turn has as many steps as the least common multiple of its panels' frame counts. Bulbs with
 the same timing over a turn form a group, even across panels, and each group is packed into circuits.
+
+## The supply
+
+`power` prints three loads. *Connected* is all the bulbs. *Peak* is the most that they can draw at
+once: drums drift apart, even with equal frame times, so it adds up each drum's busiest step.
+*Average* adds up each drum's mean over its steps, rounded to 0.001 W with halves up.
+
+Limits and ratings are steady watts. The surge of a cold filament isn't counted, so leave room for it.
 
 ## What's proved, checked and tested
 

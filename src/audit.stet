@@ -109,7 +109,7 @@ fn is_drawn_as(drum: Drum, bulb: Size, power: [Bool]) -> Bool {
   true
 }
 
-fn power_by_step(track: [Strip], steps: Size) -> List<Bool> {
+pub fn power_by_step(track: [Strip], steps: Size) -> List<Bool> {
   claim result.size == steps and every step in 0..steps { result[step] == covers(track, step) }
 
   var power = List.filled(steps, false)

@@ -14,6 +14,7 @@ import ./wiring_list
 // Designs the circuits and contact drums for animated bulb pictures.
 type Command =
   | plan(design: cli.File)              // print the drums, gears and circuits
+  | power(design: cli.File)             // print what the show draws from its supply
   | wiring(design: cli.File, Output)    // write the wiring list, as CSV
   | strips(design: cli.File, Output)    // draw the strip templates at full size, as SVG
   | preview(design: cli.File, Filming)  // film the running panels, as an animated GIF
@@ -75,6 +76,7 @@ fn save_frames(made: Plan, filming: Filming) {
 fn run(command: Command) {
   match command {
     :plan(file) => io.write_stdout(summary.describe(load(file)))
+    :power(file) => io.write_stdout(summary.describe_power(load(file)))
     :wiring(file, output) => {
       made = load(file)
       io.save_or_print(destination(file, output.out?.path()), add => wiring_list.write(made, add))

@@ -144,3 +144,33 @@ test "frames saves the film's pictures one by one, and never among old ones" wit
       == CommandResult { exit_code: 2, stderr: "lightdrum: stills isn't empty\n" }
   })
 }
+
+test "power prints the connected, peak and average loads" with scenarios {
+  show = """
+    limit 100
+    lamp big watts=10.001
+    lamp small watts=2.5
+    drum gate
+    drum side
+    panel sun drum=gate
+    bulbs a big 0,0
+    bulbs rim small 10,0 20,0
+    frame a rim
+    frame rim
+    panel moon drum=side
+    bulbs a big 0,50
+    bulbs spare small 10,50
+    frame
+    frame a
+    """
+  expected = """
+    Connected 27.502 W
+    Peak 25.002 W
+    Average 15.002 W
+
+    """
+  with_tool(() => {
+    write_file("in", show)
+    expect run_command("power in") == CommandResult { stdout: expected }
+  })
+}

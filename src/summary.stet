@@ -3,6 +3,7 @@ import unicode
 import ./audit
 import ./design { Design, Drum, watts_text }
 import ./plan { Mechanism, Plan }
+import ./power
 import ./strips { Strip }
 
 pub fn describe(made: Plan) -> Text {
@@ -63,4 +64,11 @@ fn timing_chart(track: [Strip], steps: Size) -> Text {
   var chart = List.filled(steps, u8('.'))
   for strip in track { chart[strip.start..strip.end].fill('#') }
   chart.utf8_lossy()
+}
+
+pub fn describe_power(made: Plan) -> Text {
+  var text = "Connected {watts_text(power.connected(made.show))} W\n"
+  text += "Peak {watts_text(power.peak(made.show, made.mechanisms))} W\n"
+  text += "Average {watts_text(power.average(made.show, made.mechanisms))} W\n"
+  text
 }
