@@ -1,0 +1,67 @@
+import random
+import ./loads
+
+// The last drum may be tied to a feed, and then its circuits come on top of the free ones.
+fn random_problem(edit rng: random.Rng, feed_count: Size, free_count: Size) -> Problem {
+  ratings = List.filled_by(feed_count, _ => Milliwatts(1 + rng.below(3)))
+  ties: List<Size?> = [none, none, if rng.below(2) == 0 { none } else { rng.below(feed_count) }]
+  var drawn = List<Load>()
+  while drawn.count(load => ties[load.drum] is none) < free_count {
+    drawn.push(loads.random_load(edit rng))
+  }
+
+  Problem { ratings, ties, loads: drawn }
+}
+
+// In sixths, which is exact for ratings of 1, 2 and 3. A circuit that has no feed yet is on -1.
+fn Problem.plain_fullness(self, feeds: [Int], feed: Int) -> Int {
+  var carried = List<Load>()
+  for circuit, load in @loads {
+    if feeds[circuit] == feed { carried.push(load) }
+  }
+
+  6 * loads.plain_peak(carried) / @ratings[feed]
+}
+
+fn Problem.greatest_fullness(self, feeds: [Int]) -> Int {
+  List.filled_by(@ratings.size, feed => @plain_fullness(feeds, feed)).max() else panic("no feed")
+}
+
+fn Problem.plain_heaviest_first(self) -> List<Int> {
+  var feeds = @loads.map(load => Int(@ties[load.drum] else -1))
+  for weight in reverse 1..7 {
+    for circuit, load in @loads {
+      if load.milliwatts != weight or feeds[circuit] != -1 { continue }
+      tried = List.filled_by(@ratings.size, feed => {
+        feeds[circuit] = feed
+        @plain_fullness(feeds, feed)
+      })
+
+      feeds[circuit] = tried.find_min_by(fullness => fullness) else panic("no feed")
+    }
+  }
+
+  feeds
+}
+
+test "a sharing keeps the ties, and is no worse than placing the heaviest first" (seed: u64) {
+  var rng = random.new(seed)
+  (feed_count, free_count) = (1 + rng.below(6), rng.below(30))
+  problem = random_problem(edit rng, feed_count, free_count)
+  feeds = problem.share().map(feed => Int(feed))
+  for circuit, load in problem.loads {
+    expect feeds[circuit] < feed_count
+    if problem.ties[load.drum] is some(feed) { expect feeds[circuit] == feed }
+  }
+
+  expect problem.greatest_fullness(feeds)
+    <= problem.greatest_fullness(problem.plain_heaviest_first())
+}
+
+test "placing the heaviest first breaks ties toward the earlier circuit and feed" (seed: u64) {
+  var rng = random.new(seed)
+  problem = Problem { ..random_problem(edit rng, 4, 20), ties: [none, none, none] }
+  var board = Board(problem)
+  board.place_heaviest_first(problem.loads, List.filled_by(problem.loads.size, at => Size(at)))
+  expect board.feeds.map(feed => Int(feed)) == problem.plain_heaviest_first()
+}
