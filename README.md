@@ -36,8 +36,9 @@ brackets may be left out, and show their defaults.
 |-|-|
 | `limit WATTS` | The most that one circuit may draw. |
 | `motor RPM` | The speed of the motor that drives all the drums. It's 1440 if left out. |
+| `feed NAME WATTS` | A phase or a generator, and its rating. A design needn't have any. |
 | `lamp NAME watts=W [color=ffd9a0] [warm=40] [cool=120]` | A kind of bulb, with the times that its filament takes to go 63% of the way to hot and to cold. |
-| `drum NAME [frame=250] [diameter=150] [brush=3] [pitch=15] [steady=track]` | A drum: a frame's time, its size, the length of a brush's contact, and the spacing of its tracks. With `steady=direct`, its always-lit circuits are wired straight to the supply, and have no tracks. |
+| `drum NAME [frame=250] [diameter=150] [brush=3] [pitch=15] [feed=NAME] [steady=track]` | A drum: a frame's time, its size, the length of a brush's contact, and the spacing of its tracks. `feed=` ties all its circuits to that feed. With `steady=direct`, its always-lit circuits are wired straight to the supply, and have no tracks. |
 | `panel NAME drum=DRUM [at=0,0]` | Starts a panel. The statements below belong to the latest one. |
 | `bulbs PART LAMP X,Y ...` | Bulbs at these points. Statements in a row with the same PART make one part. |
 | `line PART LAMP COUNT X,Y X,Y ...` | Bulbs spaced evenly along straight lines. |
@@ -53,6 +54,14 @@ the same timing over a turn form a group, even across panels, and each group is 
 `power` prints three loads. *Connected* is all the bulbs. *Peak* is the most that they can draw at
 once: drums drift apart, even with equal frame times, so it adds up each drum's busiest step.
 *Average* adds up each drum's mean over its steps, rounded to 0.001 W with halves up.
+
+With feeds, each circuit is put on one, and `power` gives each feed's peak, rating and circuits. A
+feed's fullness is its peak divided by its rating, and the sharing makes the greatest fullness small.
+It places the tied circuits, and then the free ones, heaviest first, each on the feed that would be
+least full with it. Ties go to the earlier circuit and feed.
+
+A peak may equal its rating. If the best sharing found exceeds one, every command exits with 1,
+writes nothing, and names the fullest feed.
 
 Limits and ratings are steady watts. The surge of a cold filament isn't counted, so leave room for it.
 

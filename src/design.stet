@@ -9,7 +9,16 @@ pub type Rpm = Int where 1 <= it <= 10_000
 
 pub type Watts = Decimal(3)
 
-pub data Design { limit: Milliwatts, motor: Rpm, lamps: List<Lamp>, drums: List<Drum> }
+pub data Design {
+  limit: Milliwatts,
+  motor: Rpm,
+  feeds: List<Feed>,
+  lamps: List<Lamp>,
+  drums: List<Drum>,
+}
+
+// A phase or a generator.
+pub data Feed { name: Text, rating: Milliwatts }
 
 // A kind of bulb. `warm` and `cool` are the time constants of its filament.
 pub data Lamp {
@@ -27,6 +36,7 @@ pub data Drum {
   diameter: Millimeters,
   brush: Millimeters,  // how much of the circumference a brush touches at once
   pitch: Millimeters,  // from the middle of one track to the middle of the next
+  feed: Size? = none,  // the index of the feed that all its circuits are tied to
   steady: Steady = :track,
   panels: List<Panel> = [],
   parts: List<Part> = [],

@@ -174,3 +174,106 @@ test "power prints the connected, peak and average loads" with scenarios {
     expect run_command("power in") == CommandResult { stdout: expected }
   })
 }
+
+test "circuits that take turns share a feed" with scenarios {
+  show = """
+    limit 60
+    feed red 70
+    feed blue 70
+    lamp big watts=60
+    lamp small watts=40
+    drum gate
+    panel sun drum=gate
+    bulbs a big 0,0
+    bulbs a small 10,0
+    bulbs b big 20,0
+    bulbs b small 30,0
+    frame a
+    frame b
+    """
+  expected = """
+    Connected 200 W
+    Peak 100 W
+    Average 100 W
+    Feed red: 60 of 70 W: gate:1 gate:3
+    Feed blue: 40 of 70 W: gate:2 gate:4
+
+    """
+  with_tool(() => {
+    write_file("in", show)
+    expect run_command("power in") == CommandResult { stdout: expected }
+  })
+}
+
+test "a tied drum stays on its feed, and a feed may carry nothing" with scenarios {
+  show = """
+    limit 100
+    feed mains 200
+    feed generator 100
+    feed tiny 5
+    lamp gold watts=10
+    drum gate
+    drum side feed=generator
+    panel sun drum=gate
+    line a gold 9 0,0 80,0
+    line b gold 5 0,10 40,10
+    line c gold 2 0,20 10,20
+    frame a b c
+    frame b
+    frame c
+    panel moon drum=side
+    line a gold 4 0,50 30,50
+    line b gold 3 0,60 20,60
+    frame a
+    frame b
+    """
+  expected = """
+    Connected 230 W
+    Peak 200 W
+    Average 111.667 W
+    Feed mains: 140 of 200 W: gate:1 gate:2
+    Feed generator: 60 of 100 W: gate:3 side:1 side:2
+    Feed tiny: 0 of 5 W: none
+
+    """
+  with_tool(() => {
+    write_file("in", show)
+    expect run_command("power in") == CommandResult { stdout: expected }
+  })
+}
+
+test "a feed may reach its rating, and past that every command exits with 1" with scenarios {
+  show = """
+    limit 100
+    feed red 119.999
+    lamp big watts=60
+    drum gate
+    drum side
+    panel sun drum=gate
+    bulbs a big 0,0
+    frame a
+    frame
+    panel moon drum=side
+    bulbs a big 0,50
+    frame
+    frame a
+    """
+  command = each(
+    "plan",
+    "power",
+    "wiring",
+    "wiring -o out",
+    "strips -o out",
+    "preview -o out",
+    "frames -o out",
+  )
+  message = "feed red would peak at 120 W, over its 119.999 W, in the best sharing found"
+  with_tool(() => {
+    write_file("in", show)
+    expect run_command("{command} in")
+      == CommandResult { exit_code: 1, stderr: "lightdrum: in: {message}\n" }
+    expect read_file_bytes("out") is none and read_file_bytes("out/frame-0001.gif") is none
+    write_file("in", show.replace("119.999", "120"))
+    expect run_command("power in").stdout.ends_with("Feed red: 120 of 120 W: gate:1 side:1\n")
+  })
+}

@@ -1,7 +1,7 @@
 // Reads a design file, which has one statement on each line. README.md describes them.
 import bitset { BitSet }
 import unicode
-import ./design { Bulb, Design, Drum, Lamp, Milliwatts, Panel, Part, Point, Rpm }
+import ./design { Bulb, Design, Drum, Feed, Lamp, Milliwatts, Panel, Part, Point, Rpm }
 import ./shapes { Shape }
 import ./values { Mistake, usage }
 
@@ -13,8 +13,10 @@ type Statement { line: Int, keyword: Str, words: List<Str> }
 type Parser {
   limit: Milliwatts? = none,
   motor: Rpm? = none,
+  feeds: List<Feed> = [],
   lamps: List<Lamp> = [],
   drums: List<Drum> = [],
+  feed_names: Names = Names { kind: "feed" },
   lamp_names: Names = Names { kind: "lamp" },
   drum_names: Names = Names { kind: "drum" },
   panel_names: Names = Names { kind: "panel" },
@@ -68,6 +70,7 @@ pub fn parse(text: Str) -> Design {
   Design {
     limit,
     motor: parser.motor else 1440,
+    feeds: take parser.feeds,
     lamps: take parser.lamps,
     drums: take parser.drums,
   }
@@ -91,6 +94,11 @@ fn Parser.read(edit self, statement: Statement, edit draft: Draft?) {
       [speed] = words else fail usage("motor RPM")
       if @motor is not none { fail Mistake { message: "the motor is given twice" } }
       @motor = values.rpm(speed)
+    }
+    "feed" => {
+      [name, watts] = words else fail usage("feed NAME WATTS")
+      @feed_names.define(name, @feeds.size)
+      @feeds.push(Feed { name, rating: values.load(watts) })
     }
     "lamp" => @add_lamp(words)
     "drum" => @add_drum(words)
@@ -127,16 +135,17 @@ fn Parser.add_lamp(edit self, words: [Str]) {
 }
 
 fn Parser.add_drum(edit self, words: [Str]) {
-  form = "drum NAME [frame=MS] [diameter=MM] [brush=MM] [pitch=MM] [steady=track|direct]"
+  form = "drum NAME [frame=MS] [diameter=MM] [brush=MM] [pitch=MM] [feed=NAME] [steady=direct]"
   [name, ..] = words else fail usage(form)
   @drum_names.define(name, @drums.size)
-  given = values.settings(words[1..], ["frame", "diameter", "brush", "pitch", "steady"])
+  given = values.settings(words[1..], ["frame", "diameter", "brush", "pitch", "feed", "steady"])
   @drums.push(Drum {
     name,
     frame_time: values.milliseconds(given.get("frame") else "250"),
     diameter: values.millimeters(given.get("diameter") else "150"),
     brush: values.millimeters(given.get("brush") else "3"),
     pitch: values.millimeters(given.get("pitch") else "15"),
+    feed: given.get("feed").map(word => @feed_names.find(word)),
     steady: values.steady(given.get("steady") else "track"),
   })
 }

@@ -101,6 +101,18 @@ test "any name is found, and can't be defined again, however its letters were ty
   expect complaint("{text}\n{again.replace("_", other)}").starts_with("8: there's already a")
 }
 
+test "a feed is declared once, before any drum that's tied to it" {
+  (one, other) = (each(spellings), each(spellings))
+  text = "feed d 9\nfeed {one} 0.5\n{row}frame"
+  read = parse(text.replace("drum d\n", "drum d feed={other}\n"))
+  expect read.feeds == [Feed { name: "d", rating: 9000 }, Feed { name: one, rating: 500 }]
+  expect read.drums[0].feed == 1 and parse(text).drums[0].feed is none
+  expect complaint("{text}\nfeed {other} 1") == "9: there's already a feed named {other}"
+  expect complaint("limit 100\nlamp gold watts=10\ndrum gate feed=red\nfeed red 50")
+    == "3: no feed named red comes before this"
+  expect complaint(each("feed red", "feed red 5 W")) == "1: write this as: feed NAME WATTS"
+}
+
 test "a # in the middle of a word doesn't hide the rest of its line" {
   gate = "drum gate#2 frame=100\npanel q drum=gate#2 at=500,0\nbulbs dot red 0,0\nframe dot"
   drum = parse("{row}frame\n{gate}").drums[1]
@@ -163,6 +175,9 @@ test "a value out of its range is refused" {
     "limit -1",
     "limit 1.0005",
     "motor 0",
+    "feed a 0",
+    "feed a 1000000.001",
+    "feed a:b 1",
     "drum e frame=0",
     "drum e steady=yes",
     "drum e diameter=10001",

@@ -3,6 +3,7 @@ import ./audit
 import ./design { Design, Drum, watts_text }
 import ./gears { Train }
 import ./strips { Strip }
+import ./supply
 import ./turn
 import ./wiring { Circuit, Wiring }
 
@@ -12,8 +13,11 @@ const ms_per_minute = 60_000
 pub type Plan { pub readonly show: Design, pub readonly mechanisms: List<Mechanism> }
   claim @mechanisms.size == @show.drums.size
   claim every at, drum in @show.drums { is_right(@show, drum, @mechanisms[at]) }
+  claim every at, drum in @show.drums { supply.is_fed(@show, drum, @mechanisms[at]) }
+  claim supply.is_within_ratings(@show, @mechanisms)
 
-pub data Mechanism { steps: Size, train: Train, wiring: Wiring }
+// `feeds` has the index of each circuit's feed, or is empty if the design has none.
+pub data Mechanism { steps: Size, train: Train, wiring: Wiring, feeds: List<Size> = [] }
 
 pub data Unbuildable { message: Text }
 
@@ -32,6 +36,8 @@ pub fn Plan.new(take show: Design) -> Plan {
 
   var mechanisms = List<Mechanism>()
   for drum in show.drums { mechanisms.push(mechanism_for(show, drum)) }
+  for at, feeds in supply.share(show, mechanisms) { mechanisms[at].feeds = feeds }
+  supply.check(show, mechanisms)
   Plan { show, mechanisms }
 }
 

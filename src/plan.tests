@@ -26,6 +26,16 @@ test "a drum that's too small for its panels is refused" {
     == "the panels on drum d take too long to end together"
 }
 
+test "a refusal names the fullest feed, and the earliest among equals" {
+  var text = "limit 100"
+  for n, (rating, watts) in [(60, 90), (2, 4), (10, 20)] {
+    text += "\nfeed f{n} {rating}\nlamp l{n} watts={watts}\ndrum d{n} feed=f{n}"
+    text += "\npanel p{n} drum=d{n}\nbulbs b l{n} 0,0\nframe b"
+  }
+
+  expect refusal(text) == "feed f1 would peak at 4 W, over its 2 W, in the best sharing found"
+}
+
 // What the artist meant for one bulb, kept apart from anything that the program read.
 type Intent { watts: Int, lit: List<Bool> }
 
@@ -75,8 +85,10 @@ test "a plan does what the artist meant" (seed: u64) {
 const every_statement = """
   limit 9
   motor 60
+  feed f 30
+  feed g 9
   lamp a watts=2.5 color=ff8000 warm=9 cool=9
-  drum d frame=99 diameter=50 brush=2 pitch=9
+  drum d frame=99 diameter=50 brush=2 pitch=9 feed=f steady=direct
   panel p drum=d at=1,2
   bulbs b a 0,0
   line c a 4 0,0 9,9

@@ -3,7 +3,8 @@ import ./plan { Plan }
 import ./samples
 
 fn loads_of(made: Plan) -> (Int, Int, Int) {
-  (connected(made.show), peak(made.show, made.mechanisms), average(made.show, made.mechanisms))
+  most = peak(made.show, made.mechanisms, none)
+  (connected(made.show), most, average(made.show, made.mechanisms))
 }
 
 // Two drums with the same frame time, whose bulbs would take turns if they stayed in step.

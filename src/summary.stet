@@ -68,7 +68,25 @@ fn timing_chart(track: [Strip], steps: Size) -> Text {
 
 pub fn describe_power(made: Plan) -> Text {
   var text = "Connected {watts_text(power.connected(made.show))} W\n"
-  text += "Peak {watts_text(power.peak(made.show, made.mechanisms))} W\n"
+  text += "Peak {watts_text(power.peak(made.show, made.mechanisms, none))} W\n"
   text += "Average {watts_text(power.average(made.show, made.mechanisms))} W\n"
+  for at, names in circuits_by_feed(made) {
+    feed = made.show.feeds[at]
+    peak = watts_text(power.peak(made.show, made.mechanisms, at))
+    carried = if names.is_empty() { "none" } else { names.join(" ") }
+    text += "Feed {feed.name}: {peak} of {watts_text(feed.rating)} W: {carried}\n"
+  }
+
   text
+}
+
+fn circuits_by_feed(made: Plan) -> List<List<Text>> {
+  var names = List.filled(made.show.feeds.size, List<Text>())
+  for at, drum in made.show.drums {
+    for index, feed in made.mechanisms[at].feeds {
+      names[feed].push(plan.circuit_name(drum, index))
+    }
+  }
+
+  names
 }

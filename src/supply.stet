@@ -1,0 +1,79 @@
+// Connects a show's circuits to its feeds, and refuses a sharing that would overload one.
+import bitset { BitSet }
+import ./audit
+import ./design { Design, Drum, watts_text }
+import ./meter { Fullness, Load }
+import ./plan { Mechanism, Unbuildable }
+import ./power
+import ./sharing { Problem }
+
+// Each circuit is on one of the design's feeds, which is its drum's if that names one.
+pub spec fn is_fed(show: Design, drum: Drum, mechanism: Mechanism) -> Bool {
+  if show.feeds.size > 0 {
+    mechanism.feeds.size == mechanism.wiring.circuits.size and every feed in mechanism.feeds {
+      feed < show.feeds.size and (drum.feed is none or drum.feed == feed)
+    }
+  }
+}
+
+pub spec fn is_within_ratings(show: Design, mechanisms: [Mechanism]) -> Bool {
+  every at, feed in show.feeds { power.never_exceeds(show, mechanisms, at, feed.rating) }
+}
+
+// Returns the feed of each circuit of each drum, or empty lists if the design has no feeds.
+pub fn share(show: Design, mechanisms: [Mechanism]) -> List<List<Size>> {
+  var by_drum = List.filled(mechanisms.size, List<Size>())
+  if show.feeds.is_empty() { return by_drum }
+  problem = Problem {
+    ratings: show.feeds.map(feed => feed.rating),
+    ties: show.drums.map(drum => drum.feed),
+    loads: loads_of(show, mechanisms),
+  }
+
+  for circuit, feed in problem.share() { by_drum[problem.loads[circuit].drum].push(feed) }
+  by_drum
+}
+
+fn loads_of(show: Design, mechanisms: [Mechanism]) -> List<Load> {
+  var loads = List<Load>()
+  for at, drum in show.drums {
+    for circuit in mechanisms[at].wiring.circuits {
+      var timing = BitSet.new()
+      for strip in circuit.strips { _ = timing.add_range(strip.start, strip.end) }
+      loads.push(Load { drum: at, milliwatts: audit.load_of(show, drum, circuit), timing })
+    }
+  }
+
+  loads
+}
+
+// This knows nothing of how the sharing was found.
+pub fn check(show: Design, mechanisms: [Mechanism]) {
+  require mechanisms.size == show.drums.size
+  claim if succeeds {
+    every at, drum in show.drums { is_fed(show, drum, mechanisms[at]) }
+  }
+
+  claim succeeds == is_within_ratings(show, mechanisms)
+
+  if show.feeds.is_empty() { return }
+  for at, drum in show.drums {
+    feeds = mechanisms[at].feeds
+    are_allowed = feeds.all(feed => feed < show.feeds.size and feed == (drum.feed else feed))
+    if feeds.size != mechanisms[at].wiring.circuits.size or not are_allowed {
+      panic("the sharing broke a rule")
+    }
+  }
+
+  var found = List<Fullness>()
+  for at, feed in show.feeds {
+    found.push(Fullness { peak: power.peak(show, mechanisms, at), rating: feed.rating })
+  }
+
+  if found.all(feed => feed.peak <= feed.rating) { return }
+  at = meter.fullest(found)
+  fail Unbuildable {
+    message: "feed {show.feeds[at].name} would peak at {watts_text(found[at].peak)} W, "
+      + "over its {watts_text(found[at].rating)} W, in the best sharing found",
+  }
+}
