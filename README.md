@@ -57,8 +57,10 @@ once: drums drift apart, even with equal frame times, so it adds up each drum's 
 
 With feeds, each circuit is put on one, and `power` gives each feed's peak, rating and circuits. A
 feed's fullness is its peak divided by its rating, and the sharing makes the greatest fullness small.
-It places the tied circuits, and then the free ones, heaviest first, each on the feed that would be
-least full with it. Ties go to the earlier circuit and feed.
+- With at most three feeds and twelve free circuits, it's the least possible. Among equals, the first
+  circuit takes the earliest feed that it can, then the second, and so on.
+- Otherwise it places the tied circuits, and then the free ones, heaviest first, each on the feed
+  that would be least full with it. Ties go to the earlier circuit and feed.
 
 A peak may equal its rating. If the best sharing found exceeds one, every command exits with 1,
 writes nothing, and names the fullest feed.

@@ -277,3 +277,30 @@ test "a feed may reach its rating, and past that every command exits with 1" wit
     expect run_command("power in").stdout.ends_with("Feed red: 120 of 120 W: gate:1 side:1\n")
   })
 }
+
+test "a few circuits fit where placing the heaviest first wouldn't" with scenarios {
+  show = """
+    limit 30
+    feed red 60
+    feed blue 60
+    lamp big watts=30
+    lamp small watts=20
+    drum gate steady=direct
+    panel sun drum=gate
+    bulbs a big 0,0 10,0
+    bulbs a small 20,0 30,0 40,0
+    frame a
+    """
+  expected = """
+    Connected 120 W
+    Peak 120 W
+    Average 120 W
+    Feed red: 60 of 60 W: gate:1 gate:2
+    Feed blue: 60 of 60 W: gate:3 gate:4 gate:5
+
+    """
+  with_tool(() => {
+    write_file("in", show)
+    expect run_command("power in") == CommandResult { stdout: expected }
+  })
+}

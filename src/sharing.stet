@@ -2,7 +2,11 @@
 //
 // This only proposes. power.stet works out the peaks that are printed and held to the ratings.
 import ./design { Milliwatts }
-import ./meter { Load, Meter, no_load }
+import ./meter { Fullness, Load, Meter, no_load }
+
+// Within both of these limits, every sharing is tried.
+const few_feeds = 3
+const few_free_circuits = 12
 
 // There's a rating for each feed. For each drum, `ties` has the feed that its circuits must be on.
 pub data Problem { ratings: List<Milliwatts>, ties: List<Size?>, loads: List<Load> }
@@ -22,7 +26,12 @@ pub fn Problem.share(self) -> List<Size> {
     }
   }
 
-  board.place_heaviest_first(@loads, free)
+  if @ratings.size <= few_feeds and free.size <= few_free_circuits {
+    board.place_best(@loads, free)
+  } else {
+    board.place_heaviest_first(@loads, free)
+  }
+
   take board.feeds
 }
 
@@ -36,6 +45,53 @@ fn Board.new(problem: Problem) -> Board {
 fn Board.place(edit self, circuit: Size, load: Load, feed: Size) {
   @feeds[circuit] = feed
   @meters[feed].add(load)
+}
+
+// A sharing's number has a digit for each free circuit, which is its feed. The first circuit's is
+// the highest, so counting up meets first the sharing that's preferred among equals.
+fn Board.place_best(edit self, loads: [Load], free: [Size]) {
+  var tables = List<List<Fullness>>()
+  for edit each in @meters { tables.push(fullness_by_subset(edit each, loads, free)) }
+  var best = 0, least = greatest_fullness(tables, subsets_of(0, tables.size, free.size))
+  for number in 1..tables.size.pow(free.size) {
+    fullness = greatest_fullness(tables, subsets_of(number, tables.size, free.size))
+    if fullness.is_below(least) { (best, least) = (number, fullness) }
+  }
+
+  for circuit in reverse free {
+    @place(circuit, loads[circuit], best % tables.size)
+    best /= tables.size
+  }
+}
+
+// A subset has a bit for each circuit, and the first circuit's is the highest.
+fn fullness_by_subset(edit feed: Meter, loads: [Load], circuits: [Size]) -> List<Fullness> {
+  first = circuits.first() else return [feed.fullness]
+  var table = fullness_by_subset(edit feed, loads, circuits[1..])
+  feed.add(loads[first])
+  table.append(fullness_by_subset(edit feed, loads, circuits[1..]))
+  feed.remove(loads[first])
+  table
+}
+
+// The subset of the free circuits that a sharing puts on each feed.
+fn subsets_of(number: Int, feed_count: Int, free_count: Int) -> [Int; few_feeds] {
+  var subsets = [0; few_feeds], digits = number
+  for bit in 0..free_count {
+    subsets[digits % feed_count] |= 1 << bit
+    digits /= feed_count
+  }
+
+  subsets
+}
+
+fn greatest_fullness(tables: [List<Fullness>], subsets: [Int]) -> Fullness {
+  var greatest = tables[0][subsets[0]]
+  for feed in 1..tables.size {
+    greatest = meter.fuller(greatest, tables[feed][subsets[feed]])
+  }
+
+  greatest
 }
 
 fn Board.place_heaviest_first(edit self, loads: [Load], free: [Size]) {

@@ -65,3 +65,24 @@ test "placing the heaviest first breaks ties toward the earlier circuit and feed
   board.place_heaviest_first(problem.loads, List.filled_by(problem.loads.size, at => Size(at)))
   expect board.feeds.map(feed => Int(feed)) == problem.plain_heaviest_first()
 }
+
+// Tries each feed in turn for the next circuit, and keeps the first of the best.
+fn Problem.plain_best(self, chosen: List<Int>) -> List<Int> {
+  next = @loads.get(chosen.size) else return chosen
+  if @ties[next.drum] is some(feed) { return @plain_best(chosen + [Int(feed)]) }
+  tried = List.filled_by(@ratings.size, feed => @plain_best(chosen + [feed]))
+  tried.min_by(feeds => @greatest_fullness(feeds)) else panic("no feed")
+}
+
+test "a few circuits get the best sharing, and the earliest feeds among equals" (seed: u64) {
+  var rng = random.new(seed)
+  (feed_count, free_count) = (1 + rng.below(3), rng.below(7))
+  problem = random_problem(edit rng, feed_count, free_count)
+  expect problem.share().map(feed => Int(feed)) == problem.plain_best([])
+}
+
+test "so do twelve free circuits, however many are tied" {
+  var rng = random.new(u64(each(0..10)))
+  problem = random_problem(edit rng, 2, 12)
+  expect problem.share().map(feed => Int(feed)) == problem.plain_best([])
+}
