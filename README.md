@@ -62,6 +62,9 @@ feed's fullness is its peak divided by its rating, and the sharing makes the gre
 - Otherwise it places the tied circuits, and then the free ones, heaviest first, each on the feed
   that would be least full with it. Ties go to the earlier circuit and feed.
 
+`plan`, the wiring list and the tracks' labels name each circuit's feed. Every command and run gives
+a design the same sharing.
+
 A peak may equal its rating. If the best sharing found exceeds one, every command exits with 1,
 writes nothing, and names the fullest feed.
 

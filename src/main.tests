@@ -304,3 +304,61 @@ test "a few circuits fit where placing the heaviest first wouldn't" with scenari
     expect run_command("power in") == CommandResult { stdout: expected }
   })
 }
+
+const fed_and_direct = """
+  limit 100
+  feed red 50
+  feed yellow 50
+  lamp gold watts=10
+  drum gate steady=direct
+  panel sun drum=gate
+  bulbs a gold 0,0 10,0
+  bulbs rim gold 20,0 30,0 40,0
+  bulbs b gold 50,0
+  bulbs spare gold 60,0
+  frame a rim
+  frame b rim
+  """
+
+test "with feeds, plan has a column for them" with scenarios {
+  expected = """
+    Motor at 1440 rpm, at most 100 W a circuit
+
+    Drum      gate
+    Size      150 mm across, 45 mm of tracks
+    Turn      2 steps of 250 ms
+    Gears     12 teeth drive 18, then 12 teeth drive 96
+    Panel     sun: 2 frames, 1 time a turn
+    Bulbs     7, with 4 timings
+    Circuits  4, the fewest possible
+
+    Circuit  Bulbs  Watts  Feed    Steps with power
+    gate:1       2     20  red     #.
+    gate:2       3     30  yellow  direct
+    gate:3       1     10  red     .#
+    gate:4       1     10  red     ..
+
+    """
+  with_tool(() => {
+    write_file("in", fed_and_direct)
+    expect run_command("plan in") == CommandResult { stdout: expected }
+  })
+}
+
+test "with feeds, the wiring list ends each row with one" with scenarios {
+  expected = """
+    \u{feff}circuit,circuit_watts,panel,part,bulb,x_mm,y_mm,lamp,watts,feed
+    gate:1,20,sun,a,1,0.0,0.0,gold,10,red
+    gate:1,20,sun,a,2,10.0,0.0,gold,10,red
+    gate:2,30,sun,rim,1,20.0,0.0,gold,10,yellow
+    gate:2,30,sun,rim,2,30.0,0.0,gold,10,yellow
+    gate:2,30,sun,rim,3,40.0,0.0,gold,10,yellow
+    gate:3,10,sun,b,1,50.0,0.0,gold,10,red
+    gate:4,10,sun,spare,1,60.0,0.0,gold,10,red
+
+    """
+  with_tool(() => {
+    write_file("in", fed_and_direct)
+    expect run_command("wiring in") == CommandResult { stdout: expected.replace("\n", "\r\n") }
+  })
+}

@@ -124,5 +124,10 @@ pub fn Plan.drums_with_tracks(self) -> List<Size> {
   found
 }
 
+// The name of a circuit's feed, or none if the design has no feeds.
+pub fn Mechanism.feed_name(self, show: Design, index: Int) -> Text? {
+  if show.feeds.is_empty() { none } else { show.feeds[@feeds[index]].name }
+}
+
 // The label that the plan, the wiring list and the template all use.
 pub fn circuit_name(drum: Drum, index: Int) -> Text { "{drum.name}:{index + 1}" }

@@ -46,15 +46,19 @@ fn circuit_count(count: Int, at_least: Int) -> Text {
 expect circuit_count(12, 10) == "12, the fewest found; at most 2 could be saved"
 
 fn circuit_table(show: Design, drum: Drum, mechanism: Mechanism) -> Text {
-  var rows: List<List<Text>> = [["Circuit", "Bulbs", "Watts", "Steps with power"]]
+  var rows: List<List<Text>> = [["Circuit", "Bulbs", "Watts"]]
+  if not show.feeds.is_empty() { rows[0].push("Feed") }
+  rows[0].push("Steps with power")
   for index, circuit in mechanism.wiring.circuits {
-    is_direct = plan.is_direct(drum, mechanism.steps, circuit)
-    rows.push([
+    var row: List<Text> = [
       plan.circuit_name(drum, index),
       "{circuit.bulbs.size}",
       watts_text(audit.load_of(show, drum, circuit)),
-      if is_direct { "direct" } else { timing_chart(circuit.strips, mechanism.steps) },
-    ])
+    ]
+    if mechanism.feed_name(show, index) is some(feed) { row.push(feed) }
+    is_direct = plan.is_direct(drum, mechanism.steps, circuit)
+    row.push(if is_direct { "direct" } else { timing_chart(circuit.strips, mechanism.steps) })
+    rows.push(row)
   }
 
   unicode.format_table(rows, [:left, :right, :right])

@@ -1,5 +1,6 @@
 // Draws each drum's surface unrolled, at full size, as SVG. One unit is a millimeter.
 import markup
+import unicode
 import ./audit
 import ./design { Design, Drum, watts_text }
 import ./plan { Mechanism, Plan }
@@ -16,6 +17,12 @@ const copper_share = 0.6
 
 // A generous width for one character of a label.
 const letter_width = 3.0
+
+// A label with a feed gets this much for each character, which is enough even if all are Ws.
+const widest_letter = 4.0
+
+// From a drum's outline to its labels.
+const label_gap = 3.0
 
 const style: Html = """
   <style>
@@ -38,7 +45,7 @@ pub fn write<E>(made: Plan, add: fn([u8]) fails E) {
   var width = least_width, tops: List<F64> = [legend_height]
   for place, at in drawn {
     drum = made.show.drums[at]
-    labels = letter_width * F64(drum.name.char_count() + 16)
+    labels = room_for_labels(made.show, drum, made.mechanisms[at])
     width = max(width, 2.0 * margin + max(turn.circumference(drum), 100.0) + labels)
     tops.push(tops[place] + heading_height + length_of(drum, made.mechanisms[at]) + margin)
   }
@@ -63,6 +70,26 @@ pub fn write<E>(made: Plan, add: fn([u8]) fails E) {
 
 fn length_of(drum: Drum, mechanism: Mechanism) -> F64 {
   F64(mechanism.tracks(drum).size * drum.pitch)
+}
+
+fn room_for_labels(show: Design, drum: Drum, mechanism: Mechanism) -> F64 {
+  var room = letter_width * F64(drum.name.char_count() + 16)
+  if show.feeds.is_empty() { return room }
+  for index in mechanism.tracks(drum) {
+    text = track_label(show, drum, mechanism, index)
+    room = max(
+      room,
+      label_gap + widest_letter * F64(max(text.char_count(), unicode.display_width(text))),
+    )
+  }
+
+  room
+}
+
+fn track_label(show: Design, drum: Drum, mechanism: Mechanism, index: Int) -> Text {
+  var facts = "{watts_text(audit.load_of(show, drum, mechanism.wiring.circuits[index]))} W"
+  if mechanism.feed_name(show, index) is some(feed) { facts += ", {feed}" }
+  "{plan.circuit_name(drum, index)} ({facts})"
 }
 
 fn legend() -> List<Html> {
@@ -102,9 +129,9 @@ fn track_drawing(
   middle: F64,
 ) -> List<Html> {
   circuit = mechanism.wiring.circuits[index]
-  name = "{plan.circuit_name(drum, index)} ({watts_text(audit.load_of(show, drum, circuit))} W)"
+  name = track_label(show, drum, mechanism, index)
   var shapes: List<Html> = [
-    label("track", margin + turn.circumference(drum) + 3.0, middle + 1.2, name),
+    label("track", margin + turn.circumference(drum) + label_gap, middle + 1.2, name),
   ]
   for span in strips.copper(circuit.strips, drum, mechanism.steps) {
     shapes.append(piece(span, middle, copper_share * F64(drum.pitch)))

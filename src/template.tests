@@ -98,3 +98,21 @@ test "tracks close up over a direct circuit, and a drum with none takes no room"
     <text class='track' x='75.83' y='76.20'>gate:4 (5 W)</text>
     """
 }
+
+test "a label names its feed, and ends on the sheet even if each letter is a full em wide" {
+  feed = each("red", "W".repeat(90), "জেনারেটর".repeat(9))
+  svg = svg_of(Plan(parse.parse("""
+    limit 1000000
+    feed unused 1
+    feed {feed} 1000000
+    lamp a watts=999999.999
+    drum gate diameter=100
+    panel p drum=gate
+    bulbs b a 0,0
+    frame b
+    """)))
+  text = "gate:1 (999999.999 W, {feed})"
+  expect shapes_of(svg, ["track"]) == "<text class='track' x='327.16' y='58.70'>{text}</text>"
+  width = svg.split('"').list()[3].trim_suffix("mm").to_float() else panic("it has a width")
+  expect 327.16 + 3.5 * F64(text.char_count()) <= width - margin
+}

@@ -12,10 +12,13 @@ pub fn write<E>(made: Plan, add: fn([u8]) fails E) {
   var sheet = csv.Writer.for_people(',')
   ratings = made.show.lamps.map(lamp => watts_text(lamp.load))
   add("\u{feff}")  // Without this mark, Excel garbles names in Bengali.
-  sheet.write_row(header)
+  for heading in header { sheet.write_cell(heading) }
+  if not made.show.feeds.is_empty() { sheet.write_cell("feed") }
+  sheet.end_row()
   for at, drum in made.show.drums {
-    for track, circuit in made.mechanisms[at].wiring.circuits {
-      name = plan.circuit_name(drum, track)
+    for number, circuit in made.mechanisms[at].wiring.circuits {
+      name = plan.circuit_name(drum, number)
+      feed = made.mechanisms[at].feed_name(made.show, number)
       load = watts_text(audit.load_of(made.show, drum, circuit))
       for index in circuit.bulbs {
         bulb = drum.bulbs[index]
@@ -29,6 +32,7 @@ pub fn write<E>(made: Plan, add: fn([u8]) fails E) {
         sheet.write_cell(coordinate(bulb.position.y))
         sheet.write_cell(made.show.lamps[bulb.lamp].name)
         sheet.write_cell(ratings[bulb.lamp])
+        if feed is some(cell) { sheet.write_cell(cell) }
         sheet.end_row()
       }
 
