@@ -60,7 +60,9 @@ feed's fullness is its peak divided by its rating, and the sharing makes the gre
 - With at most three feeds and twelve free circuits, it's the least possible. Among equals, the first
   circuit takes the earliest feed that it can, then the second, and so on.
 - Otherwise it places the tied circuits, and then the free ones, heaviest first, each on the feed
-  that would be least full with it. Ties go to the earlier circuit and feed.
+  that would be least full with it. Ties go to the earlier circuit and feed. Then it relieves the
+  fullest feed by moving and swapping circuits, for a fixed amount of work. The example entrance
+  gets at most 867.5 W on each of three equal feeds.
 
 `plan`, the wiring list and the tracks' labels name each circuit's feed. Every command and run gives
 a design the same sharing.

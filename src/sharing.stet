@@ -8,12 +8,20 @@ import ./meter { Fullness, Load, Meter, no_load }
 const few_feeds = 3
 const few_free_circuits = 12
 
+// Trading stops after this much work, which is counted and not timed, so that every run agrees. A
+// try counts as `try_cost`, and one more for each step that it may have to look at.
+const trading_effort = 200_000_000
+const try_cost = 20
+
 // There's a rating for each feed. For each drum, `ties` has the feed that its circuits must be on.
 pub data Problem { ratings: List<Milliwatts>, ties: List<Size?>, loads: List<Load> }
   where ratings.size > 0
 
 // A sharing in the making, with a feed for each circuit and a meter for each feed.
 type Board { feeds: List<Size>, meters: List<Meter> }
+
+// A circuit moves to another feed, and may send back one of that feed's.
+type Trade { circuit: Size, to: Size, in_return: Size? }
 
 // Returns each circuit's feed.
 pub fn Problem.share(self) -> List<Size> {
@@ -30,6 +38,7 @@ pub fn Problem.share(self) -> List<Size> {
     board.place_best(@loads, free)
   } else {
     board.place_heaviest_first(@loads, free)
+    board.improve(@loads, free)
   }
 
   take board.feeds
@@ -109,4 +118,47 @@ fn Board.least_full_with(self, load: Load) -> Size {
   }
 
   best
+}
+
+// Each trade leaves both of its feeds less full than the fullest was, so none makes things worse.
+fn Board.improve(edit self, loads: [Load], free: [Size]) {
+  last_step = free.filter_map(circuit => loads[circuit].timing.last()).max() else return
+  var tries_left = trading_effort / (try_cost + last_step)
+  while @best_trade(loads, free, edit tries_left) is some(trade) {
+    if trade.in_return is some(other) { @move(other, loads[other], @feeds[trade.circuit]) }
+    @move(trade.circuit, loads[trade.circuit], trade.to)
+  }
+}
+
+// Of the trades that relieve the fullest feed, finds the one that leaves the fuller of its two
+// feeds least full.
+fn Board.best_trade(self, loads: [Load], free: [Size], edit tries_left: Int) -> Trade? {
+  from = meter.fullest(@meters.map(each => each.fullness))
+  var offers = List<(Size, Size?)>(), best: Trade? = none, least = @meters[from].fullness
+  for feed in 0..@meters.size { offers.push((feed, none)) }
+  for circuit in free { offers.push((@feeds[circuit], circuit)) }
+  for circuit in free.filter(each => @feeds[each] == from) {
+    if tries_left <= 0 { break }
+    tries_left -= offers.size
+    for (to, in_return) in offers {
+      if to == from { continue }
+      trade = Trade { circuit, to, in_return }
+      fullness = @fuller_after(loads, trade)
+      if fullness.is_below(least) { (best, least) = (trade, fullness) }
+    }
+  }
+
+  best
+}
+
+fn Board.fuller_after(self, loads: [Load], trade: Trade) -> Fullness {
+  sent = loads[trade.circuit]
+  returned = if trade.in_return is some(other) { loads[other] } else { no_load }
+  giver = @meters[@feeds[trade.circuit]]
+  meter.fuller(giver.after(sent, returned), @meters[trade.to].after(returned, sent))
+}
+
+fn Board.move(edit self, circuit: Size, load: Load, to: Size) {
+  @meters[@feeds[circuit]].remove(load)
+  @place(circuit, load, to)
 }

@@ -86,3 +86,20 @@ test "so do twelve free circuits, however many are tied" {
   problem = random_problem(edit rng, 2, 12)
   expect problem.share().map(feed => Int(feed)) == problem.plain_best([])
 }
+
+test "no move or swap is left that would make a larger sharing better" (seed: u64) {
+  var rng = random.new(seed)
+  problem = random_problem(edit rng, each(2, 4), 13)
+  feeds = problem.share().map(feed => Int(feed))
+  found = problem.greatest_fullness(feeds)
+  free =
+    List.filled_by(feeds.size, at => at).filter(at => problem.ties[problem.loads[at].drum] is none)
+  circuit = free[rng.below(free.size)]
+  for other in free {
+    var swapped = copy feeds, moved = copy feeds
+    swapped.swap(circuit, other)
+    moved[other] = rng.below(problem.ratings.size)
+    expect problem.greatest_fullness(swapped) >= found
+    expect problem.greatest_fullness(moved) >= found
+  }
+}

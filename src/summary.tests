@@ -1,6 +1,8 @@
 import ./parse
 import ./samples
 
+const entrance: [u8] = embed "../examples/entrance.lights"
+
 test "each drum is described with its own gears, panels and circuits" {
   expect describe(samples.three_drums()) == """
     Motor at 60 rpm, at most 10 W a circuit
@@ -78,4 +80,14 @@ test "a direct circuit has no chart, and takes up none of its drum" {
     "gate:3       1      5  .#",
     "gate:4       1      5  ..",
   ]
+}
+
+// Placing the heaviest first would put 920 W on one.
+test "the example entrance fits three feeds of 900 W" {
+  text = entrance.utf8_lossy().replace("frame=200", "frame=200 steady={each("track", "direct")}")
+  made = Plan(parse.parse("feed red 900\nfeed yellow 900\nfeed blue 900\n{text}"))
+  expect describe_power(made).starts_with("Connected 3581 W\nPeak 2594 W\n")
+  for feed in 0..3 {
+    expect power.peak(made.show, made.mechanisms, feed) <= 867_500
+  }
 }
