@@ -1,10 +1,12 @@
 #!/usr/bin/env python3
-"""Checks that a group which is hard to pack still gets its plan soon. $PROGRAM is the built tool."""
+"""Checks that a group which is hard to pack still gets its plan soon, and that many circuits are soon
+shared among feeds. $PROGRAM is the built tool."""
 import os
 import random
 import subprocess
 
 PATIENCE = 100  # seconds, which is over five times what the slowest needs
+SHARING_PATIENCE = 30  # likewise
 
 
 def plan(wattages, most_bulbs, limit):
@@ -19,6 +21,29 @@ def plan(wattages, most_bulbs, limit):
         file.write("\n".join(lines + ["frame b"]))
     subprocess.check_output([os.environ["PROGRAM"], "plan", name], timeout=PATIENCE)
 
+
+def share(feeds, drums, frame_counts):
+    """Shares 10,000 circuits of one bulb each, with random watts and timings."""
+    rng = random.Random(1)
+    lines = ["limit 100"] + [f"feed f{n} {rng.randint(900_000, 1_000_000)}" for n in range(feeds)]
+    lines += [f"lamp l{n} watts={rng.randint(50_001, 100_000) / 1000}" for n in range(20)]
+    bulbs = range(1, 10_000 // drums // len(frame_counts) + 1)
+    for drum in range(drums):
+        lines.append(f"drum d{drum} diameter=10000 brush=1")
+        for count in frame_counts:
+            lines.append(f"panel p{drum}-{count} drum=d{drum}")
+            lines += [f"bulbs b l{rng.randrange(20)} 0,0" for _ in bulbs]
+            for _ in range(count):
+                lines.append(" ".join(["frame"] + [f"b:{n}" for n in bulbs if rng.random() < 0.5]))
+    name = f"{feeds}-feeds-{drums}-drums.lights"
+    with open(name, "w") as file:
+        file.write("\n".join(lines))
+    subprocess.check_output([os.environ["PROGRAM"], "power", name], timeout=SHARING_PATIENCE)
+
+
+for feeds in (3, 1000):
+    for drums, frame_counts in [(1, [24]), (1, [35, 36]), (1000, [3, 4])]:
+        share(feeds, drums, frame_counts)
 
 # From a few wattages with many bulbs to the opposite, and from 3 bulbs on a circuit to thousands.
 for wattages, most_bulbs in [(3, 200_000), (12, 3000), (60, 300), (300, 30), (1000, 30), (4000, 1)]:

@@ -1,0 +1,95 @@
+#!/usr/bin/env python3
+"""Works out random shows' loads from the artist's frames and the wiring list alone, by trying every
+position of the drums, and checks the other outputs against them. $PROGRAM is the built tool."""
+import collections
+import csv
+import itertools
+import math
+import os
+import random
+import subprocess
+import xml.etree.ElementTree as xml
+from fractions import Fraction
+
+Drum = collections.namedtuple("Drum", "steps tie is_direct")
+Bulb = collections.namedtuple("Bulb", "drum watts lit")
+
+
+def draw(rng):
+    """Writes a design, and returns its feeds' ratings, its drums and its bulbs."""
+    ratings = {f"f{n}": rng.choice([500, 500, 700]) for n in range(rng.randint(1, 4))}
+    lines = ["limit 9"] + [f"feed {name} {rating}" for name, rating in ratings.items()]
+    lines += [f"lamp w{watts} watts={watts}" for watts in range(1, 10)]
+    drums, bulbs = [], {}
+    for drum in range(rng.randint(1, 3)):
+        tie, steady = rng.choice([None] * 6 + list(ratings)), rng.choice(["track", "direct"])
+        lines.append(f"drum d{drum} steady={steady}" + (f" feed={tie}" if tie else ""))
+        counts = [rng.randint(1, 4) for _ in range(rng.randint(1, 2))]
+        drums.append(Drum(math.lcm(*counts), tie, steady == "direct"))
+        for panel, count in enumerate(counts):
+            lines.append(f"panel p{drum}-{panel} drum=d{drum}")
+            parts = [f"b{len(bulbs) + n}" for n in range(rng.randint(1, 8))]
+            for part in parts:
+                bulbs[part] = Bulb(drum, rng.randint(1, 9), rng.choices([0, 1], k=count))
+                lines.append(f"bulbs {part} w{bulbs[part].watts} 0,0")
+            for frame in range(count):
+                lines.append(" ".join(["frame"] + [p for p in parts if bulbs[p].lit[frame]]))
+    with open("show.lights", "w") as file:
+        file.write("\n".join(lines))
+    return ratings, drums, bulbs
+
+
+def run(command):
+    output = subprocess.check_output([os.environ["PROGRAM"], command, "show.lights"])
+    return output.decode("utf-8-sig")
+
+
+def peak(drums, bulbs):
+    return max(
+        sum(watts * lit[position[drum] % len(lit)] for drum, watts, lit in bulbs)
+        for position in itertools.product(*(range(drum.steps) for drum in drums))
+    )
+
+
+def average(bulbs):
+    means = collections.Counter()
+    for drum, watts, lit in bulbs:
+        means[drum] += Fraction(1000 * watts * sum(lit), len(lit))
+    return sum(math.floor(mean + Fraction(1, 2)) for mean in means.values()) / 1000
+
+
+def check(ratings, drums, bulbs):
+    circuits = collections.defaultdict(list)
+    for row in csv.DictReader(run("wiring").splitlines()):
+        circuits[row["circuit"], row["feed"]].append(bulbs[row["part"]])
+
+    expected = [
+        f"Connected {sum(bulb.watts for bulb in bulbs.values())} W",
+        f"Peak {peak(drums, bulbs.values())} W",
+        f"Average {average(bulbs.values()):g} W",
+    ]
+    for feed, rating in ratings.items():
+        names = [name for name, own in circuits if own == feed]
+        most = peak(drums, [bulb for name in names for bulb in circuits[name, feed]])
+        expected.append(f"Feed {feed}: {most} of {rating} W: {' '.join(names) or 'none'}")
+    assert run("power").splitlines() == expected
+
+    rows, labels = [], []
+    for (name, feed), carried in circuits.items():
+        drum, lit = drums[carried[0].drum], carried[0].lit
+        assert drum.tie in (None, feed)
+        watts = sum(bulb.watts for bulb in carried)
+        if drum.is_direct and all(lit):
+            chart = "direct"
+        else:
+            chart = "".join(".#"[lit[step % len(lit)]] for step in range(drum.steps))
+            labels.append(f"{name} ({watts} W, {feed})")
+        rows.append([name, str(len(carried)), str(watts), feed, chart])
+    printed = map(str.split, run("plan").splitlines())
+    assert [words for words in printed if words and ":" in words[0]] == rows
+    page = xml.fromstring(run("strips"))
+    assert [label.text for label in page.findall("*[@class='track']")] == labels
+
+
+for seed in range(150):
+    check(*draw(random.Random(seed)))
