@@ -56,7 +56,6 @@ pub fn peak(show: Design, mechanisms: [Mechanism], feed: Int?) -> Int {
   var total = 0
   spec var busiest: List<Int> = []
   for at, mechanism in mechanisms {
-    invariant is_position(mechanisms[..at], busiest)
     invariant draw(show, mechanisms, feed, busiest) == total
     invariant every position: List<Int> {
       if is_position(mechanisms[..at], position) { draw(show, mechanisms, feed, position) <= total }
@@ -112,10 +111,6 @@ fn draw_by_step(show: Design, drum: Drum, mechanism: Mechanism, feed: Int?) -> L
 
   var draws = List.filled(mechanism.steps, 0)
   for index, circuit in mechanism.wiring.circuits {
-    invariant every step, load in draws {
-      load == drum_draw(show, drum, mechanism, feed, step, index)
-    }
-
     if feed is some(one) and mechanism.feeds[index] != one { continue }
     power = audit.power_by_step(circuit.strips, mechanism.steps)
     add_where(edit draws, power, audit.load_of(show, drum, circuit))

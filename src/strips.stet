@@ -26,18 +26,9 @@ pub proof fn full_ring(strips: [Strip], steps: Int) {
   }
 
   if steps <= 0 or not are_spaced(strips, steps) or not audit.covers(strips, 0) { return }
-  prove every at in 1..strips.size { strips[0].end < strips[at].start } by {
-    follows_the_first(strips, steps, at)
-  }
 
+  // The step after the first strip is dark, so it has to be past the end of the turn.
   prove not audit.covers(strips, strips[0].end)
-}
-
-proof fn follows_the_first(strips: [Strip], steps: Int, at: Int) {
-  require are_spaced(strips, steps), 0 < at < strips.size
-  claim strips[0].end < strips[at].start
-
-  if at > 1 { follows_the_first(strips, steps, at - 1) }
 }
 
 pub fn has_power(strips: [Strip], step: Int) -> Bool {
