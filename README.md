@@ -86,12 +86,21 @@ nothing of reading the text or writing the files, or of whether a design gets a 
   and takes each panel to stay on the drum that the design gave it.
 - A track's strips are in order within the turn, and no two are side by side, except across the
   seam.
+- The peak of the whole show, or of one feed, is never exceeded, wherever each drum is in its turn,
+  and some position of the drums reaches it (src/power.stet). Printing it is only tested.
+- A circuit goes without a track just when its drum has `steady=direct` and the artist drew its bulbs
+  lit in every frame. Drawing the other tracks is only tested.
 
 **Checked on every run,** before anything is written. It's proved that the check (src/audit.stet)
 means just this, and that no plan can be made without passing it:
 - Every bulb is on exactly one circuit.
 - Its circuit's strips cover exactly the steps in which the artist drew it lit.
 - No circuit is over the load limit.
+
+With feeds, it's likewise proved that no plan is made without passing a check (src/supply.stet) that:
+- Every circuit is on exactly one feed, which is its drum's if that names one.
+- No feed draws more than its rating, wherever each drum is in its turn. A sharing is refused for
+  its load only if it really would overload a feed.
 
 It's also proved that splitting a group by load neither loses nor repeats a bulb, and that the
 group's strips cover just its timing. Finding the groups is only tested, against a plain version.
@@ -103,14 +112,21 @@ group's strips cover just its timing. Finding the groups is only tested, against
   wattages is NP-hard, so a group can still miss its bound: rarely and by one circuit with such
   bulbs, and by more if it has dozens of finely graded wattages. The bound is still true then, but
   the saving that `plan` mentions may be out of reach.
-- That planning ends soon. test/in_time.py tries groups of up to 4,000 wattages.
+- How good the sharing is. It's compared with trying every sharing, and with placing the heaviest
+  first. Beyond three feeds or twelve free circuits, a design may be refused though some sharing
+  would fit.
+- The connected and average loads, and which feed a refusal names.
+- That planning ends soon. test/in_time.py tries groups of up to 4,000 wattages, and 10,000 circuits
+  on up to 1,000 feeds.
 - Reading a design, the gears (within 0.1% of the frame time), the copper's measurements, the glow,
   all that's printed or written, and that an output never replaces the design.
 
-Two scripts read the built program's files as their users would. test/as_built.py rebuilds 100,000
+Three scripts read the built program's files as their users would. test/as_built.py rebuilds 100,000
 bulbs from the wiring list and from where the copper lies on the templates, and test/as_filmed.py
 plays the films of three drums. Both compare what they see with the artist's frames.
+test/as_powered.py works out random shows' loads from their frames, at every position of the drums.
 
 On four cores, a million bulbs in 240 frames are planned in one to three seconds, and filmed at 10
 to 30 pictures a second. A group that's hard to pack adds up to a second, or 15 s if it has
-thousands of wattages.
+thousands of wattages. Sharing 10,000 circuits among feeds adds about a second at most, or 3 s if a
+turn has 15,000 steps.
