@@ -1,9 +1,12 @@
 # Notes
 
 ## Open questions
-- Does a drum with no tracks still count as a drum? Nobody has to build it, but the ticket only takes
-  it out of the drawings. So `plan` still gives its gears, its diameter still has to suit its steps,
-  and its turn can still set a film's length.
+- What if one circuit is tied to two feeds? Two panels of a drum may name different feeds and have
+  bulbs with the same timing on one circuit. Circuits have to keep their bulbs, so rule 11 can't be
+  met, and the design is refused. Splitting the circuit would accept it, but would add tracks and
+  change names.
+- May a panel name a different feed from its drum's? The ticket doesn't lift rule 7, and no sharing
+  keeps both that and rule 11, so the design is refused. Naming the drum's own feed is fine.
 
 ## Rules that must always hold
 1. Every bulb is on exactly one circuit.
@@ -19,12 +22,16 @@
 9. With at most three feeds and twelve free circuits, the greatest fullness is the least possible.
    Otherwise it's no worse than placing the heaviest circuit first, as README.md describes.
 10. Every command and run gives a design the same sharing.
+11. Every bulb of a panel that names a feed draws from that feed. Naming one changes no circuit's
+    bulbs or name, and a circuit that it ties isn't a free one under rule 9.
 
 ## Other rules
 - Every circuit that isn't direct has a track, even one that's always lit (a full ring) or never lit
   (bare wood). A track keeps its circuit's name, so a template's numbers skip the direct circuits.
 - In a film, the drums that have tracks share the band below the panels. If none has, it's empty.
 - A never-lit circuit is on a feed too. Its watts count as connected, and toward no peak.
+- If several circuits are each tied to two feeds, the refusal names the first. It comes before any
+  refusal for a feed's load.
 - The wiring list marks only those names that a spreadsheet could run as formulas.
 - A drum is as long as its tracks need. Nothing limits that, and `plan` prints it.
 - A strip is shorter than its steps by half a brush at each end, since a brush conducts as soon as
