@@ -49,6 +49,10 @@ brackets may be left out, and show their defaults.
 A drum's turn has as many steps as the least common multiple of its panels' frame counts. Bulbs with
 the same timing over a turn form a group, even across panels, and each group is packed into circuits.
 
+If all of a drum's circuits are direct, it has no tracks, and nobody has to build it. It still counts
+as a drum: `plan` gives its gears, its diameter has to suit its steps, and its turn can set a film's
+length.
+
 ## The supply
 
 `power` prints three loads. *Connected* is all the bulbs. *Peak* is the most that they can draw at

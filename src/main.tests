@@ -362,3 +362,33 @@ test "with feeds, the wiring list ends each row with one" with scenarios {
     expect run_command("wiring in") == CommandResult { stdout: expected.replace("\n", "\r\n") }
   })
 }
+
+test "a drum with no tracks still has gears, a least size and a say in a film" with scenarios {
+  show = """
+    limit 10
+    motor 60
+    lamp red watts=5
+    drum still frame=3000 diameter=2 steady=direct
+    drum gate frame=500
+    panel lantern drum=still
+    bulbs wick red 0,0
+    frame wick
+    panel wink drum=gate
+    bulbs eye red 50,0
+    frame eye
+    frame
+    """
+  with_tool(() => {
+    write_file("in", show)
+    expect run_command("plan in").stdout.contains("""
+      Size      2 mm across, 0 mm of tracks
+      Turn      1 step of 3000 ms
+      Gears     12 teeth drive 36
+      """)
+    expect run_command("frames in -o stills --width 64 --rate 1") == CommandResult {}
+    expect read_file_bytes("stills/frame-0003.gif") is not none
+    expect read_file_bytes("stills/frame-0004.gif") is none
+    write_file("in", show.replace("diameter=2", "diameter=1"))
+    expect run_command("plan in").stderr.ends_with("a diameter of at least 2 mm\n")
+  })
+}
