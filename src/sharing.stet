@@ -13,9 +13,9 @@ const few_free_circuits = 12
 const trading_effort = 200_000_000
 const try_cost = 20
 
-// There's a rating for each feed. For each drum, `ties` has the feed that its circuits must be on.
+// There's a rating for each feed. For each circuit, `ties` has the feed that it must be on, if any.
 pub data Problem { ratings: List<Milliwatts>, ties: List<Size?>, loads: List<Load> }
-  where ratings.size > 0
+  where ratings.size > 0 and ties.size == loads.size
 
 // A sharing in the making, with a feed for each circuit and a meter for each feed.
 type Board { feeds: List<Size>, meters: List<Meter> }
@@ -27,11 +27,7 @@ type Trade { circuit: Size, to: Size, in_return: Size? }
 pub fn Problem.share(self) -> List<Size> {
   var board = Board(self), free = List<Size>()
   for circuit, load in @loads {
-    if @ties[load.drum] is some(feed) {
-      board.place(circuit, load, feed)
-    } else {
-      free.push(circuit)
-    }
+    if @ties[circuit] is some(feed) { board.place(circuit, load, feed) } else { free.push(circuit) }
   }
 
   if @ratings.size <= few_feeds and free.size <= few_free_circuits {

@@ -1,13 +1,18 @@
 import random
 import ./loads
 
-// The last drum may be tied to a feed, and then its circuits come on top of the free ones.
+// Tied circuits come on top of the free ones. The last drum may be tied as a whole, and any drum
+// may have some of its circuits tied, each to a feed of its own.
 fn random_problem(edit rng: random.Rng, feed_count: Size, free_count: Size) -> Problem {
   ratings = List.filled_by(feed_count, _ => Milliwatts(1 + rng.below(3)))
-  ties: List<Size?> = [none, none, if rng.below(2) == 0 { none } else { rng.below(feed_count) }]
-  var drawn = List<Load>()
-  while drawn.count(load => ties[load.drum] is none) < free_count {
-    drawn.push(loads.random_load(edit rng))
+  by_drum: List<Size?> = [none, none, if rng.below(2) == 0 { none } else { rng.below(feed_count) }]
+  tied_in_four = rng.below(3)
+  var drawn = List<Load>(), ties = List<Size?>()
+  while ties.count(tie => tie is none) < free_count {
+    load = loads.random_load(edit rng)
+    own: Size? = if rng.below(4) < tied_in_four { rng.below(feed_count) } else { none }
+    ties.push(by_drum[load.drum] else own)
+    drawn.push(load)
   }
 
   Problem { ratings, ties, loads: drawn }
@@ -28,7 +33,7 @@ fn Problem.greatest_fullness(self, feeds: [Int]) -> Int {
 }
 
 fn Problem.plain_heaviest_first(self) -> List<Int> {
-  var feeds = @loads.map(load => Int(@ties[load.drum] else -1))
+  var feeds = @ties.map(tie => Int(tie else -1))
   for weight in reverse 1..7 {
     for circuit, load in @loads {
       if load.milliwatts != weight or feeds[circuit] != -1 { continue }
@@ -49,9 +54,9 @@ test "a sharing keeps the ties, and is no worse than placing the heaviest first"
   (feed_count, free_count) = (1 + rng.below(6), rng.below(30))
   problem = random_problem(edit rng, feed_count, free_count)
   feeds = problem.share().map(feed => Int(feed))
-  for circuit, load in problem.loads {
+  for circuit, tie in problem.ties {
     expect feeds[circuit] < feed_count
-    if problem.ties[load.drum] is some(feed) { expect feeds[circuit] == feed }
+    if tie is some(feed) { expect feeds[circuit] == feed }
   }
 
   expect problem.greatest_fullness(feeds)
@@ -60,7 +65,8 @@ test "a sharing keeps the ties, and is no worse than placing the heaviest first"
 
 test "placing the heaviest first breaks ties toward the earlier circuit and feed" (seed: u64) {
   var rng = random.new(seed)
-  problem = Problem { ..random_problem(edit rng, 4, 20), ties: [none, none, none] }
+  drawn = random_problem(edit rng, 4, 20)
+  problem = Problem { ..drawn, ties: List.filled(drawn.loads.size, none) }
   var board = Board(problem)
   board.place_heaviest_first(problem.loads, List.filled_by(problem.loads.size, at => Size(at)))
   expect board.feeds.map(feed => Int(feed)) == problem.plain_heaviest_first()
@@ -68,8 +74,8 @@ test "placing the heaviest first breaks ties toward the earlier circuit and feed
 
 // Tries each feed in turn for the next circuit, and keeps the first of the best.
 fn Problem.plain_best(self, chosen: List<Int>) -> List<Int> {
-  next = @loads.get(chosen.size) else return chosen
-  if @ties[next.drum] is some(feed) { return @plain_best(chosen + [Int(feed)]) }
+  if chosen.size == @loads.size { return chosen }
+  if @ties[chosen.size] is some(feed) { return @plain_best(chosen + [Int(feed)]) }
   tried = List.filled_by(@ratings.size, feed => @plain_best(chosen + [feed]))
   tried.min_by(feeds => @greatest_fullness(feeds)) else panic("no feed")
 }
@@ -92,8 +98,7 @@ test "no move or swap is left that would make a larger sharing better" (seed: u6
   problem = random_problem(edit rng, each(2, 4), 13)
   feeds = problem.share().map(feed => Int(feed))
   found = problem.greatest_fullness(feeds)
-  free =
-    List.filled_by(feeds.size, at => at).filter(at => problem.ties[problem.loads[at].drum] is none)
+  free = List.filled_by(feeds.size, at => at).filter(at => problem.ties[at] is none)
   circuit = free[rng.below(free.size)]
   for other in free {
     var swapped = copy feeds, moved = copy feeds

@@ -26,12 +26,18 @@ pub fn share(show: Design, mechanisms: [Mechanism]) -> List<List<Size>> {
   if show.feeds.is_empty() { return by_drum }
   problem = Problem {
     ratings: show.feeds.map(feed => feed.rating),
-    ties: show.drums.map(drum => drum.feed),
+    ties: ties_of(show, mechanisms),
     loads: loads_of(show, mechanisms),
   }
 
   for circuit, feed in problem.share() { by_drum[problem.loads[circuit].drum].push(feed) }
   by_drum
+}
+
+fn ties_of(show: Design, mechanisms: [Mechanism]) -> List<Size?> {
+  var ties = List<Size?>()
+  for at, drum in show.drums { ties.grow_by(mechanisms[at].wiring.circuits.size, drum.feed) }
+  ties
 }
 
 fn loads_of(show: Design, mechanisms: [Mechanism]) -> List<Load> {
