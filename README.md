@@ -39,7 +39,7 @@ brackets may be left out, and show their defaults.
 | `feed NAME WATTS` | A phase or a generator, and its rating. A design needn't have any. |
 | `lamp NAME watts=W [color=ffd9a0] [warm=40] [cool=120]` | A kind of bulb, with the times that its filament takes to go 63% of the way to hot and to cold. |
 | `drum NAME [frame=250] [diameter=150] [brush=3] [pitch=15] [feed=NAME] [steady=track]` | A drum: a frame's time, its size, the length of a brush's contact, and the spacing of its tracks. `feed=` ties all its circuits to that feed. With `steady=direct`, its always-lit circuits are wired straight to the supply, and have no tracks. |
-| `panel NAME drum=DRUM [at=0,0]` | Starts a panel. The statements below belong to the latest one. |
+| `panel NAME drum=DRUM [at=0,0] [feed=NAME]` | Starts a panel. The statements below belong to the latest one. `feed=` ties every circuit that has one of its bulbs to that feed. |
 | `bulbs PART LAMP X,Y ...` | Bulbs at these points. Statements in a row with the same PART make one part. |
 | `line PART LAMP COUNT X,Y X,Y ...` | Bulbs spaced evenly along straight lines. |
 | `curve PART LAMP COUNT X,Y PULL_X,PULL_Y X,Y ...` | The same along curves, which bend toward every second point. |
@@ -58,6 +58,11 @@ length.
 `power` prints three loads. *Connected* is all the bulbs. *Peak* is the most that they can draw at
 once: drums drift apart, even with equal frame times, so it adds up each drum's busiest step.
 *Average* adds up each drum's mean over its steps, rounded to 0.001 W with halves up.
+
+A circuit is *tied* to a feed that its drum names, or that the panel of any of its bulbs names, even
+if it's direct or never lit. Otherwise it's *free*. A panel's feed doesn't change which bulbs share a
+circuit, so other panels' bulbs may come along. If a circuit is tied to two different feeds, by two
+panels or by a panel and its drum, the design is refused.
 
 With feeds, each circuit is put on one, and `power` gives each feed's peak, rating and circuits. A
 feed's fullness is its peak divided by its rating, and the sharing makes the greatest fullness small.

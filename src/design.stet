@@ -47,8 +47,13 @@ pub data Drum {
 pub type Steady = track | direct
 
 // A frame is the set of bulbs that are lit, counted from `first_bulb`.
-pub data Panel { name: Text, first_bulb: Size, bulb_count: Size, frames: List<BitSet> }
-  where frames.size > 0
+pub data Panel {
+  name: Text,
+  first_bulb: Size,
+  bulb_count: Size,
+  frames: List<BitSet>,
+  feed: Size? = none,  // the index of the feed that all its bulbs draw from
+} where frames.size > 0
 
 // A named run of one panel's bulbs, such as a petal.
 pub data Part { name: Text, first_bulb: Size, bulb_count: Size }

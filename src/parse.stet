@@ -28,6 +28,7 @@ type Draft {
   name: Text,
   drum: Size,
   origin: Point,
+  feed: Size?,
   first_bulb: Size,
   part_names: Names = Names { kind: "part" },
   frames: List<BitSet> = [],
@@ -151,21 +152,22 @@ fn Parser.add_drum(edit self, words: [Str]) {
 }
 
 fn Parser.start_panel(edit self, line: Int, words: [Str]) -> Draft {
-  form = "panel NAME drum=DRUM [at=X,Y]"
+  form = "panel NAME drum=DRUM [at=X,Y] [feed=NAME]"
   [name, ..] = words else fail usage(form)
-  given = values.settings(words[1..], ["drum", "at"])
+  given = values.settings(words[1..], ["drum", "at", "feed"])
   drum = @drum_names.find(given.get("drum") else fail usage(form))
   @panel_names.define(name, @drums[drum].panels.size)
   origin = values.point(given.get("at") else "0,0")
-  Draft { line, name, drum, origin, first_bulb: @drums[drum].bulbs.size }
+  feed = given.get("feed").map(word => @feed_names.find(word))
+  Draft { line, name, drum, origin, feed, first_bulb: @drums[drum].bulbs.size }
 }
 
 fn Parser.finish_panel(edit self, take draft: Draft) {
-  Draft { line, name, drum, first_bulb, frames, .. } = take draft
+  Draft { line, name, drum, feed, first_bulb, frames, .. } = take draft
   bulb_count = @drums[drum].bulbs.size - first_bulb
   if bulb_count == 0 { fail Error { line, message: "panel {name} has no bulbs" } }
   if frames.is_empty() { fail Error { line, message: "panel {name} has no frames" } }
-  @drums[drum].panels.push(Panel { name, first_bulb, bulb_count, frames })
+  @drums[drum].panels.push(Panel { name, first_bulb, bulb_count, frames, feed })
 }
 
 // Statements that follow one another with the same name make one part.

@@ -113,6 +113,15 @@ test "a feed is declared once, before any drum that's tied to it" {
   expect complaint(each("feed red", "feed red 5 W")) == "1: write this as: feed NAME WATTS"
 }
 
+test "a panel may name a feed that's declared above it" {
+  (one, other) = (each(spellings), each(spellings))
+  tied = "feed p 9\nfeed {one} 9\npanel q feed={other} drum=d\nbulbs dot red 0,0\nframe dot"
+  drum = parse("{row}frame\n{tied}\npanel r drum=d\nbulbs dot red 0,0\nframe dot").drums[0]
+  expect drum.panels.map(panel => panel.feed) == [none, 1, none] and drum.feed is none
+  expect complaint(each("panel", "panel p at=0,0"))
+    == "1: write this as: panel NAME drum=DRUM [at=X,Y] [feed=NAME]"
+}
+
 test "a # in the middle of a word doesn't hide the rest of its line" {
   gate = "drum gate#2 frame=100\npanel q drum=gate#2 at=500,0\nbulbs dot red 0,0\nframe dot"
   drum = parse("{row}frame\n{gate}").drums[1]
@@ -166,7 +175,7 @@ test "a mistake is reported with its line" {
   expect complaint("bulbs a red 0,0") == "1: bulbs need a panel before them"
   expect complaint("frame") == "1: a frame needs a panel before it"
   expect complaint("drum d frame=1 frame=2") == "1: frame= is given twice"
-  expect complaint("panel p size=2") == "1: expected one of drum= at=, but found \"size=2\""
+  expect complaint("panel p size=2") == "1: expected one of drum= at= feed=, but found \"size=2\""
 }
 
 test "a value out of its range is refused" {

@@ -36,6 +36,33 @@ test "a refusal names the fullest feed, and the earliest among equals" {
   expect refusal(text) == "feed f1 would peak at 4 W, over its 2 W, in the best sharing found"
 }
 
+// All the bulbs are always lit, so the limit alone decides which of them share a circuit.
+fn with_ties(limit: Int, drum: Str, panels: [Str]) -> Text {
+  var text = "limit {limit}\nfeed mains 99\nfeed generator 99\nlamp a watts=5\ndrum gate {drum}"
+  for n, setting in panels {
+    text += "\npanel p{n} drum=gate {setting}\nbulbs b a 0,0\nframe b"
+  }
+
+  text
+}
+
+test "panels that name different feeds are refused only if they share a circuit" {
+  panels = ["feed=generator", "", "feed=mains"]
+  expect refusal(with_ties(15, "", panels))
+    == "circuit gate:1 is tied to feed generator by panel p0, and to feed mains by panel p2"
+  expect Plan(parse.parse(with_ties(10, "", panels))).mechanisms[0].feeds == [1, 0]
+}
+
+test "a panel can't take a circuit off its drum's feed" {
+  expect refusal(with_ties(5, "feed=mains", ["", "feed=generator", "feed=generator"]))
+    == "circuit gate:2 is tied to feed mains by drum gate, and to feed generator by panel p1"
+}
+
+test "a drum and its panels may name the same feed" {
+  text = with_ties(10, each("", "feed=generator"), List.filled(3, "feed=generator"))
+  expect Plan(parse.parse(text)).mechanisms[0].feeds == [1, 1]
+}
+
 // What the artist meant for one bulb, kept apart from anything that the program read.
 type Intent { watts: Int, lit: List<Bool> }
 
@@ -89,7 +116,7 @@ const every_statement = """
   feed g 9
   lamp a watts=2.5 color=ff8000 warm=9 cool=9
   drum d frame=99 diameter=50 brush=2 pitch=9 feed=f steady=direct
-  panel p drum=d at=1,2
+  panel p drum=d at=1,2 feed=f
   bulbs b a 0,0
   line c a 4 0,0 9,9
   curve c a 3 0,0 5,9 9,0

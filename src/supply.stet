@@ -6,6 +6,10 @@ import ./meter { Fullness, Load }
 import ./plan { Mechanism, Unbuildable }
 import ./power
 import ./sharing { Problem }
+import ./wiring { Circuit }
+
+// `by` is the drum or the panel that names the feed, as a message would put it.
+type Tie { feed: Size, by: Text }
 
 // Each circuit is on one of the design's feeds, which is its drum's if that names one.
 pub spec fn is_fed(show: Design, drum: Drum, mechanism: Mechanism) -> Bool {
@@ -36,8 +40,32 @@ pub fn share(show: Design, mechanisms: [Mechanism]) -> List<List<Size>> {
 
 fn ties_of(show: Design, mechanisms: [Mechanism]) -> List<Size?> {
   var ties = List<Size?>()
-  for at, drum in show.drums { ties.grow_by(mechanisms[at].wiring.circuits.size, drum.feed) }
+  for at, drum in show.drums {
+    for index, circuit in mechanisms[at].wiring.circuits {
+      ties.push(tie_of(show, drum, index, circuit))
+    }
+  }
+
   ties
+}
+
+// The feed that a circuit has to be on, or none if it's free. One that's tied to two is refused.
+fn tie_of(show: Design, drum: Drum, index: Size, circuit: Circuit) -> Size? {
+  var tie = drum.feed.map(feed => Tie { feed, by: "drum {drum.name}" })
+  for bulb in circuit.bulbs {
+    panel = drum.panels[drum.bulbs[bulb].panel]
+    feed = panel.feed else continue
+    if tie is none { tie = Tie { feed, by: "panel {panel.name}" } }
+    if tie is some(first) and first.feed != feed {
+      fail Unbuildable {
+        message: "circuit {plan.circuit_name(drum, index)} is tied to feed "
+          + "{show.feeds[first.feed].name} by {first.by}, "
+          + "and to feed {show.feeds[feed].name} by panel {panel.name}",
+      }
+    }
+  }
+
+  tie?.feed
 }
 
 fn loads_of(show: Design, mechanisms: [Mechanism]) -> List<Load> {
