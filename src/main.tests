@@ -392,3 +392,238 @@ test "a drum with no tracks still has gears, a least size and a say in a film" w
     expect run_command("plan in").stderr.ends_with("a diameter of at least 2 mm\n")
   })
 }
+
+test "a panel's circuits go on its feed, and its drum's others are shared" with scenarios {
+  show = """
+    limit 100
+    feed mains 200
+    feed generator 100
+    lamp gold watts=10
+    drum gate
+    panel arch drum=gate
+    line a gold 3 0,0 20,0
+    line b gold 2 0,10 10,10
+    frame a
+    frame b
+    panel durga drum=gate feed=generator
+    line face gold 8 0,50 70,50
+    frame face
+    """
+  expected = """
+    Connected 130 W
+    Peak 110 W
+    Average 105 W
+    Feed mains: 30 of 200 W: gate:1 gate:2
+    Feed generator: 80 of 100 W: gate:3
+
+    """
+  with_tool(() => {
+    write_file("in", show)
+    expect run_command("power in") == CommandResult { stdout: expected }
+  })
+}
+
+test "another panel's bulbs come along on a tied circuit" with scenarios {
+  show = """
+    limit 100
+    feed mains 200
+    feed generator 100
+    lamp gold watts=10
+    drum gate
+    panel arch drum=gate
+    bulbs rim gold 0,0 10,0
+    bulbs a gold 20,0
+    frame rim a
+    frame rim
+    panel durga feed=generator drum=gate at=0,100
+    bulbs face gold 0,0
+    frame face
+    """
+  expected = """
+    \u{feff}circuit,circuit_watts,panel,part,bulb,x_mm,y_mm,lamp,watts,feed
+    gate:1,30,arch,rim,1,0.0,0.0,gold,10,generator
+    gate:1,30,arch,rim,2,10.0,0.0,gold,10,generator
+    gate:1,30,durga,face,1,0.0,100.0,gold,10,generator
+    gate:2,10,arch,a,1,20.0,0.0,gold,10,mains
+
+    """
+  with_tool(() => {
+    write_file("in", show)
+    expect run_command("wiring in") == CommandResult { stdout: expected.replace("\n", "\r\n") }
+  })
+}
+
+test "a panel ties its circuits, whether they have a track, are direct or are never lit"
+    with scenarios {
+  show = """
+    limit 100
+    feed red 100
+    feed yellow 100
+    lamp gold watts=10
+    drum gate steady=direct
+    panel sun drum=gate feed=yellow
+    bulbs a gold 0,0 10,0
+    bulbs rim gold 20,0 30,0 40,0
+    bulbs spare gold 50,0
+    frame a rim
+    frame rim
+    panel moon drum=gate feed=red
+    bulbs b gold 0,50
+    frame
+    frame b
+    """
+  expected = """
+    Motor at 1440 rpm, at most 100 W a circuit
+
+    Drum      gate
+    Size      150 mm across, 45 mm of tracks
+    Turn      2 steps of 250 ms
+    Gears     12 teeth drive 18, then 12 teeth drive 96
+    Panel     sun: 2 frames, 1 time a turn
+    Panel     moon: 2 frames, 1 time a turn
+    Bulbs     7, with 4 timings
+    Circuits  4, the fewest possible
+
+    Circuit  Bulbs  Watts  Feed    Steps with power
+    gate:1       2     20  yellow  #.
+    gate:2       3     30  yellow  direct
+    gate:3       1     10  yellow  ..
+    gate:4       1     10  red     .#
+
+    """
+  with_tool(() => {
+    write_file("in", show)
+    expect run_command("plan in") == CommandResult { stdout: expected }
+  })
+}
+
+test "a panel ties only those circuits of a group that have its bulbs" with scenarios {
+  show = """
+    limit 50
+    feed mains 500
+    feed generator 50
+    lamp gold watts=10
+    drum gate
+    panel arch drum=gate
+    line rim gold 8 0,0 70,0
+    frame rim
+    panel durga drum=gate feed=generator
+    line face gold 2 0,50 10,50
+    frame face
+    """
+  expected = """
+    Connected 100 W
+    Peak 100 W
+    Average 100 W
+    Feed mains: 50 of 500 W: gate:1
+    Feed generator: 50 of 50 W: gate:2
+
+    """
+  with_tool(() => {
+    write_file("in", show)
+    expect run_command("power in") == CommandResult { stdout: expected }
+  })
+}
+
+test "panels that overload their feed are refused" with scenarios {
+  show = """
+    limit 100
+    feed mains 1000
+    feed generator 100
+    lamp big watts=60
+    drum gate
+    drum side
+    panel durga drum=gate feed=generator
+    bulbs a big 0,0
+    frame a
+    frame
+    panel lotus drum=side feed=generator
+    bulbs a big 0,50
+    frame
+    frame a
+    """
+  message = "feed generator would peak at 120 W, over its 100 W, in the best sharing found"
+  with_tool(() => {
+    write_file("in", show)
+    expect run_command("strips in")
+      == CommandResult { exit_code: 1, stderr: "lightdrum: in: {message}\n" }
+  })
+}
+
+test "a panel's circuits don't count toward the twelve free ones" with scenarios {
+  show = """
+    limit 30
+    feed red 60
+    feed blue 60
+    feed generator 300
+    lamp big watts=30
+    lamp small watts=20
+    drum gate
+    drum side
+    panel arch drum=gate
+    bulbs a big 0,0 10,0
+    bulbs a small 20,0 30,0 40,0
+    frame a
+    panel durga drum=side feed=generator
+    line a big 10 0,50 90,50
+    frame a
+    """
+  expected = """
+    Connected 420 W
+    Peak 420 W
+    Average 420 W
+    Feed red: 60 of 60 W: gate:1 gate:2
+    Feed blue: 60 of 60 W: gate:3 gate:4 gate:5
+    Feed generator: 300 of 300 W: side:1 side:2 side:3 side:4 side:5 side:6 side:7 side:8 side:9 side:10
+
+    """
+  with_tool(() => {
+    write_file("in", show)
+    expect run_command("power in") == CommandResult { stdout: expected }
+  })
+}
+
+test "a panel's feed has to be declared above it" with scenarios {
+  show = """
+    limit 100
+    feed mains 200
+    lamp gold watts=10
+    drum gate
+    panel durga drum=gate feed=generator
+    bulbs face gold 0,0
+    frame face
+    feed generator 100
+    """
+  message = "no feed named generator comes before this"
+  with_tool(() => {
+    write_file("in", show)
+    expect run_command("plan in")
+      == CommandResult { exit_code: 1, stderr: "lightdrum: in:5: {message}\n" }
+  })
+}
+
+test "a circuit that's tied to two feeds exits with 1, and nothing is written" with scenarios {
+  show = """
+    limit 100
+    feed mains 200
+    feed generator 100
+    lamp gold watts=10
+    drum gate
+    panel arch drum=gate feed=mains
+    bulbs rim gold 0,0
+    frame rim
+    panel durga drum=gate feed=generator
+    bulbs face gold 0,50
+    frame face
+    """
+  command =
+    each("plan", "power", "wiring -o out", "strips -o out", "preview -o out", "frames -o out")
+  message =
+    "circuit gate:1 is tied to feed mains by panel arch, and to feed generator by panel durga"
+  with_tool(() => {
+    write_file("in", show)
+    expect run_command("{command} in")
+      == CommandResult { exit_code: 1, stderr: "lightdrum: in: {message}\n" }
+    expect read_file_bytes("out") is none and read_file_bytes("out/frame-0001.gif") is none
+  })
+}

@@ -91,3 +91,10 @@ test "the example entrance fits three feeds of 900 W" {
     expect power.peak(made.show, made.mechanisms, feed) <= 867_500
   }
 }
+
+test "the example's goddess needs 959 W of the generator, and her whole drum 1205 W" {
+  (statement, watts) = each(("panel durga", 959), ("drum gate", 1205))
+  text = entrance.utf8_lossy().replace("\n{statement} ", "\n{statement} feed=generator ")
+  made = Plan(parse.parse("feed mains 5000\nfeed generator {watts}\n{text}"))
+  expect describe_power(made).contains("Feed generator: {watts} of {watts} W")
+}
