@@ -14,6 +14,7 @@ pub type Plan { pub readonly show: Design, pub readonly mechanisms: List<Mechani
   claim @mechanisms.size == @show.drums.size
   claim every at, drum in @show.drums { is_right(@show, drum, @mechanisms[at]) }
   claim every at, drum in @show.drums { supply.is_fed(@show, drum, @mechanisms[at]) }
+  claim every at, drum in @show.drums { supply.panels_stay_lit(@show, drum, @mechanisms[at]) }
   claim supply.is_within_ratings(@show, @mechanisms)
 
 // `feeds` has the index of each circuit's feed, or is empty if the design has none.

@@ -11,11 +11,33 @@ import ./wiring { Circuit }
 // `by` is the drum or the panel that names the feed, as a message would put it.
 type Tie { feed: Size, by: Text }
 
-// Each circuit is on one of the design's feeds, which is its drum's if that names one.
+// Each circuit is on one of the design's feeds, and on the one that it's tied to if there is one.
 pub spec fn is_fed(show: Design, drum: Drum, mechanism: Mechanism) -> Bool {
   if show.feeds.size > 0 {
-    mechanism.feeds.size == mechanism.wiring.circuits.size and every feed in mechanism.feeds {
-      feed < show.feeds.size and (drum.feed is none or drum.feed == feed)
+    mechanism.feeds.size == mechanism.wiring.circuits.size and every at, feed in mechanism.feeds {
+      feed < show.feeds.size and keeps_ties(drum, mechanism.wiring.circuits[at], feed)
+    }
+  }
+}
+
+// Neither the drum nor the panel of any of the circuit's bulbs names another feed.
+spec fn keeps_ties(drum: Drum, circuit: Circuit, feed: Size) -> Bool {
+  (drum.feed is none or drum.feed == feed) and every bulb in circuit.bulbs {
+    panel_feed(drum, bulb) is none or panel_feed(drum, bulb) == feed
+  }
+}
+
+spec fn panel_feed(drum: Drum, bulb: Int) -> Size? {
+  (try drum.panels.get((try drum.bulbs.get(bulb)).panel)).feed
+}
+
+// If only one feed is live, no bulb of a panel that names it is left without power.
+pub spec fn panels_stay_lit(show: Design, drum: Drum, mechanism: Mechanism) -> Bool {
+  every number, bulb in drum.bulbs {
+    if drum.panels.get(bulb.panel)?.feed is some(live) and live < show.feeds.size {
+      any at, circuit in mechanism.wiring.circuits {
+        circuit.bulbs.has(number) and mechanism.feeds.get(at) == live
+      }
     }
   }
 }
@@ -51,6 +73,13 @@ fn ties_of(show: Design, mechanisms: [Mechanism]) -> List<Size?> {
 
 // The feed that a circuit has to be on, or none if it's free. One that's tied to two is refused.
 fn tie_of(show: Design, drum: Drum, index: Size, circuit: Circuit) -> Size? {
+  claim fails == every feed: Size { not keeps_ties(drum, circuit, feed) }
+  claim if succeeds {
+    every feed: Size {
+      keeps_ties(drum, circuit, feed) == (result is none or result == feed)
+    }
+  }
+
   var tie = drum.feed.map(feed => Tie { feed, by: "drum {drum.name}" })
   for bulb in circuit.bulbs {
     panel = drum.panels[drum.bulbs[bulb].panel]
@@ -92,11 +121,7 @@ pub fn check(show: Design, mechanisms: [Mechanism]) {
 
   if show.feeds.is_empty() { return }
   for at, drum in show.drums {
-    feeds = mechanisms[at].feeds
-    are_allowed = feeds.all(feed => feed < show.feeds.size and feed == (drum.feed else feed))
-    if feeds.size != mechanisms[at].wiring.circuits.size or not are_allowed {
-      panic("the sharing broke a rule")
-    }
+    if not is_allowed(show, drum, mechanisms[at]) { panic("the sharing broke a rule") }
   }
 
   var found = List<Fullness>()
@@ -110,4 +135,19 @@ pub fn check(show: Design, mechanisms: [Mechanism]) {
     message: "feed {show.feeds[at].name} would peak at {watts_text(found[at].peak)} W, "
       + "over its {watts_text(found[at].rating)} W, in the best sharing found",
   }
+}
+
+fn is_allowed(show: Design, drum: Drum, mechanism: Mechanism) -> Bool {
+  require show.feeds.size > 0
+  claim result == is_fed(show, drum, mechanism)
+
+  if mechanism.feeds.size != mechanism.wiring.circuits.size { return false }
+  for at, feed in mechanism.feeds {
+    if feed >= show.feeds.size or feed != (drum.feed else feed) { return false }
+    for bulb in mechanism.wiring.circuits[at].bulbs {
+      if feed != (drum.panels[drum.bulbs[bulb].panel].feed else feed) { return false }
+    }
+  }
+
+  true
 }
