@@ -12,10 +12,10 @@ import xml.etree.ElementTree as xml
 from fractions import Fraction
 
 Drum = collections.namedtuple("Drum", "steps tie is_direct")
-Bulb = collections.namedtuple("Bulb", "drum watts lit")
+Bulb = collections.namedtuple("Bulb", "drum watts lit tie")
 
 
-def draw(rng):
+def draw(rng, choose_panel_feed):
     """Writes a design, and returns its feeds' ratings, its drums and its bulbs."""
     ratings = {f"f{n}": rng.choice([500, 500, 700]) for n in range(rng.randint(1, 4))}
     lines = ["limit 9"] + [f"feed {name} {rating}" for name, rating in ratings.items()]
@@ -27,10 +27,11 @@ def draw(rng):
         counts = [rng.randint(1, 4) for _ in range(rng.randint(1, 2))]
         drums.append(Drum(math.lcm(*counts), tie, steady == "direct"))
         for panel, count in enumerate(counts):
-            lines.append(f"panel p{drum}-{panel} drum=d{drum}")
+            feed = choose_panel_feed(list(ratings))
+            lines.append(f"panel p{drum}-{panel} drum=d{drum}" + (f" feed={feed}" if feed else ""))
             parts = [f"b{len(bulbs) + n}" for n in range(rng.randint(1, 8))]
             for part in parts:
-                bulbs[part] = Bulb(drum, rng.randint(1, 9), rng.choices([0, 1], k=count))
+                bulbs[part] = Bulb(drum, rng.randint(1, 9), rng.choices([0, 1], k=count), feed)
                 lines.append(f"bulbs {part} w{bulbs[part].watts} 0,0")
             for frame in range(count):
                 lines.append(" ".join(["frame"] + [p for p in parts if bulbs[p].lit[frame]]))
@@ -46,14 +47,14 @@ def run(command):
 
 def peak(drums, bulbs):
     return max(
-        sum(watts * lit[position[drum] % len(lit)] for drum, watts, lit in bulbs)
+        sum(watts * lit[position[drum] % len(lit)] for drum, watts, lit, _ in bulbs)
         for position in itertools.product(*(range(drum.steps) for drum in drums))
     )
 
 
 def average(bulbs):
     means = collections.Counter()
-    for drum, watts, lit in bulbs:
+    for drum, watts, lit, _ in bulbs:
         means[drum] += Fraction(1000 * watts * sum(lit), len(lit))
     return sum(math.floor(mean + Fraction(1, 2)) for mean in means.values()) / 1000
 
@@ -77,7 +78,7 @@ def check(ratings, drums, bulbs):
     rows, labels = [], []
     for (name, feed), carried in circuits.items():
         drum, lit = drums[carried[0].drum], carried[0].lit
-        assert drum.tie in (None, feed)
+        assert drum.tie in (None, feed) and all(bulb.tie in (None, feed) for bulb in carried)
         watts = sum(bulb.watts for bulb in carried)
         if drum.is_direct and all(lit):
             chart = "direct"
@@ -91,5 +92,32 @@ def check(ratings, drums, bulbs):
     assert [label.text for label in page.findall("*[@class='track']")] == labels
 
 
+def parts_by_circuit():
+    parts = collections.defaultdict(list)
+    for row in csv.DictReader(run("wiring").splitlines()):
+        parts[row["circuit"]].append(row["part"])
+    return parts
+
+
+def check_tied(untied, ratings, drums, bulbs):
+    """Panels' feeds change no circuit, and are refused just if they tie one to two feeds."""
+    for name, parts in untied.items():
+        ties = {drums[bulbs[parts[0]].drum].tie} | {bulbs[part].tie for part in parts}
+        if len(ties - {None}) > 1:
+            command = [os.environ["PROGRAM"], "plan", "show.lights"]
+            ran = subprocess.run(command, capture_output=True)
+            assert (ran.returncode, ran.stdout) == (1, b"")
+            assert f"circuit {name} is tied to feed" in ran.stderr.decode()
+            return "refused"
+    assert parts_by_circuit() == untied
+    check(ratings, drums, bulbs)
+    return "accepted"
+
+
+outcomes = collections.Counter()
 for seed in range(150):
-    check(*draw(random.Random(seed)))
+    check(*draw(random.Random(seed), lambda feeds: None))
+    untied, rng = parts_by_circuit(), random.Random(-1 - seed)
+    tied = draw(random.Random(seed), lambda feeds: rng.choice([None] * 2 + feeds))
+    outcomes[check_tied(untied, *tied)] += 1
+assert outcomes["accepted"] >= 20 and outcomes["refused"] >= 20, outcomes

@@ -22,7 +22,7 @@ def plan(wattages, most_bulbs, limit):
     subprocess.check_output([os.environ["PROGRAM"], "plan", name], timeout=PATIENCE)
 
 
-def share(feeds, drums, frame_counts):
+def share(feeds, drums, frame_counts, ties_a_panel):
     """Shares 10,000 circuits of one bulb each, with random watts and timings."""
     rng = random.Random(1)
     lines = ["limit 100"] + [f"feed f{n} {rng.randint(900_000, 1_000_000)}" for n in range(feeds)]
@@ -31,7 +31,8 @@ def share(feeds, drums, frame_counts):
     for drum in range(drums):
         lines.append(f"drum d{drum} diameter=10000 brush=1")
         for count in frame_counts:
-            lines.append(f"panel p{drum}-{count} drum=d{drum}")
+            tie = f" feed=f{drum % feeds}" if ties_a_panel and count == frame_counts[0] else ""
+            lines.append(f"panel p{drum}-{count} drum=d{drum}{tie}")
             lines += [f"bulbs b l{rng.randrange(20)} 0,0" for _ in bulbs]
             for _ in range(count):
                 lines.append(" ".join(["frame"] + [f"b:{n}" for n in bulbs if rng.random() < 0.5]))
@@ -43,7 +44,8 @@ def share(feeds, drums, frame_counts):
 
 for feeds in (3, 1000):
     for drums, frame_counts in [(1, [24]), (1, [35, 36]), (1000, [3, 4])]:
-        share(feeds, drums, frame_counts)
+        for ties_a_panel in (False, True):
+            share(feeds, drums, frame_counts, ties_a_panel)
 
 # From a few wattages with many bulbs to the opposite, and from 3 bulbs on a circuit to thousands.
 for wattages, most_bulbs in [(3, 200_000), (12, 3000), (60, 300), (300, 30), (1000, 30), (4000, 1)]:
