@@ -62,7 +62,8 @@ once: drums drift apart, even with equal frame times, so it adds up each drum's 
 A circuit is *tied* to a feed that its drum names, or that the panel of any of its bulbs names, even
 if it's direct or never lit. Otherwise it's *free*. A panel's feed doesn't change which bulbs share a
 circuit, so other panels' bulbs may come along. If a circuit is tied to two different feeds, by two
-panels or by a panel and its drum, the design is refused.
+panels or by a panel and its drum, the design is refused. Naming a feed doesn't keep free circuits
+off it.
 
 With feeds, each circuit is put on one, and `power` gives each feed's peak, rating and circuits. A
 feed's fullness is its peak divided by its rating, and the sharing makes the greatest fullness small.
@@ -70,7 +71,7 @@ feed's fullness is its peak divided by its rating, and the sharing makes the gre
   circuit takes the earliest feed that it can, then the second, and so on.
 - Otherwise it places the tied circuits, and then the free ones, heaviest first, each on the feed
   that would be least full with it. Ties go to the earlier circuit and feed. Then it relieves the
-  fullest feed by moving and swapping circuits, for a fixed amount of work. The example entrance
+  fullest feed by moving and swapping free circuits, for a fixed amount of work. The example entrance
   gets at most 867.5 W on each of three equal feeds.
 
 `plan`, the wiring list and the tracks' labels name each circuit's feed. Every command and run gives
@@ -99,6 +100,9 @@ nothing of reading the text or writing the files, or of whether a design gets a 
   and some position of the drums reaches it (src/power.stet). Printing it is only tested.
 - A circuit goes without a track just when its drum has `steady=direct` and the artist drew its bulbs
   lit in every frame. Drawing the other tracks is only tested.
+- A circuit is found to be tied just when its drum, or the panel of one of its bulbs, names a feed,
+  and is refused for its ties just when they name different feeds (src/supply.stet). That the sharing
+  then counts the others as free is only tested.
 
 **Checked on every run,** before anything is written. It's proved that the check (src/audit.stet)
 means just this, and that no plan can be made without passing it:
@@ -108,6 +112,7 @@ means just this, and that no plan can be made without passing it:
 
 With feeds, it's likewise proved that no plan is made without passing a check (src/supply.stet) that:
 - Every circuit is on exactly one feed, which is its drum's if that names one.
+- Every bulb of a panel that names a feed is on a circuit of that feed.
 - No feed draws more than its rating, wherever each drum is in its turn. A sharing is refused for
   its load only if it really would overload a feed.
 
@@ -124,7 +129,8 @@ group's strips cover just its timing. Finding the groups is only tested, against
 - How good the sharing is. It's compared with trying every sharing, and with placing the heaviest
   first. Beyond three feeds or twelve free circuits, a design may be refused though some sharing
   would fit.
-- The connected and average loads, and which feed a refusal names.
+- The connected and average loads, and which feed or circuit a refusal names.
+- That a panel's feed changes no circuit's bulbs or name.
 - That planning ends soon. test/in_time.py tries groups of up to 4,000 wattages, and 10,000 circuits
   on up to 1,000 feeds.
 - Reading a design, the gears (within 0.1% of the frame time), the copper's measurements, the glow,
