@@ -1,0 +1,41 @@
+# Reviews
+
+## 2027-01-09, at 90dfa8b: no bug found
+
+### What I tried
+- About 8,000 random shows against a separate model: bulbs and timings, loads, panel and drum ties,
+  the sharing, the gears, and where the copper lies. All agreed.
+- About 130,000 groups of 2 to 14 wattages, for panics, time and missed bounds. See gap 3.
+- Names with Bengali joiners, quotes, commas, markup and formula signs. A byte order mark, CRLF,
+  UTF-16, odd numbers and colors, a design twice over, and the wiring list piped back in.
+- Writing over the design by name, link and standard input, a full disk, a folder in use, and a film
+  killed halfway. Neither the design nor the old output was harmed.
+- 100,000 parts, 10,000 panels, 3,000 drums, 15,000 frames, and the ends of the ranges. The slowest,
+  200,000 bulbs in a turn of 15,113 steps, took 8 s.
+
+### Gaps for the owner to decide
+README.md or NOTES.md allows each of these, but each could hurt a user. The worst is first.
+
+1. **Two pictures on one drum can seldom name different feeds.** Always-lit bulbs have the same
+   timing, so they tend to share a circuit. In the example, add `feed mains 5000` and
+   `feed generator 1500`, and put the arch on one and the goddess on the other. It's refused: "circuit
+   gate:5 is tied to feed mains by panel arch, and to feed generator by panel durga". This is
+   NOTES.md's first open question.
+2. **With three phases and a generator, even five circuits can be refused though they fit.** Four
+   feeds are always beyond the exact search. Take feeds of 300, 250, 250 and 100 W, a limit of 300,
+   and always-lit bulbs of 250, 250, 150, 150 and 75 W, each on its own drum. It exits with 1: "would
+   peak at 300 W, over its 250 W". Tie both 150s to the first feed, and it's accepted.
+3. **A few wattages can get spare circuits, if tiny bulbs meet a high limit.** `plan` does say that
+   some might be saved, but README.md said that missing by several takes dozens of wattages.
+   - With `limit 4200`, light together 16 bulbs of 400 W, 8 of 750, 1,150 of 0.125 and 800 of 0.048.
+     It gives 4 circuits. Make the last kind heavier, at 0.05 W, and it finds 3.
+   - With `limit 5000`, light 786 of 750 W, 685 of 1,000, 775 of 0.5, 206 of 0.125 and 886 of 0.072.
+     It gives 268, and 255 if the last kind is 0.075 W. That's far more than any entrance draws.
+4. **A full generator can leave the phases uneven,** since only the fullest feed counts. With feeds of
+   1,000, 1,000 and 100 W, a 100 W panel tied to the last, and ten free circuits of 100 W, the first
+   phase gets all 1,000 W and the second gets none.
+5. **The generator also gets circuits that nobody asked it to carry.** In the example, with
+   `feed mains 3000`, `feed generator 2500` and the goddess on the generator, it peaks at 1220.5 W
+   and not 959 W. Eight circuits of the side drum's pictures would run on alone in a power cut.
+6. **Bulbs placed below a panel's last frame stay dark, with no warning,** even if that frame names
+   their part. `line rim …`, `frame rim`, `line rim …` gives the second line a never-lit circuit.
