@@ -84,57 +84,58 @@ Limits and ratings are steady watts. The surge of a cold filament isn't counted,
 
 ## What's proved, checked and tested
 
-The proofs start from a design that has been read, and end at its plan (src/plan.stet). They say
-nothing of reading the text or writing the files, or of whether a design gets a plan at all.
+The proofs start from a design that has been read, and end at its plan (src/plan.stet). Reading the
+text, and all that's printed or drawn from the plan, are only tested. So is whether a design gets a
+plan at all.
+
+**Checked on every run,** before anything is written. It's proved that the checks mean just what's
+said here, and that no plan can be made without passing them.
+
+The three rules of wiring (src/audit.stet):
+- Every bulb is on exactly one circuit.
+- Its circuit has power in exactly the steps in which the artist drew it lit.
+- No circuit is over the load limit.
+
+If the design has feeds (src/supply.stet):
+- Every circuit is on exactly one feed, which is its drum's if that names one.
+- Every bulb of a panel that names a feed is on a circuit of that feed.
+- No feed draws more than its rating, wherever each drum is in its turn. The sharing that was found
+  is refused for its load only if it really would overload a feed. Another one might still fit.
 
 **Proved** of every plan:
 - Panels that share a drum return to their first frames together at the end of each turn, and none
   skips a frame (src/turn.stet).
-- No wiring of a drum that keeps the three rules below has fewer circuits than the plan's lower
-  bound. `plan` says "the fewest possible" when it meets that bound, and otherwise that at most the
-  difference could be saved. Printing those words is only tested. The proof is in src/*_proof.stet,
-  and takes each panel to stay on the drum that the design gave it.
-- A track's strips are in order within the turn, and no two are side by side, except across the
-  seam.
-- The peak of the whole show, or of one feed, is never exceeded, wherever each drum is in its turn,
-  and some position of the drums reaches it (src/power.stet). Printing it is only tested.
+- Each drum gets a lower bound: no wiring of its panels that keeps the three rules has fewer circuits
+  (src/*_proof.stet). `plan` says "the fewest possible" when it meets that bound, and otherwise how
+  many circuits could be saved at most.
+- Splitting a group by load neither loses nor repeats a bulb, and keeps the group's timing.
+- A track's strips are in order within the turn, with a dark step between each and the next. The
+  first and last may meet at the seam, where the turn begins (src/strips.stet).
 - A circuit goes without a track just when its drum has `steady=direct` and the artist drew its bulbs
-  lit in every frame. Drawing the other tracks is only tested.
-- A circuit is found to be tied just when its drum, or the panel of one of its bulbs, names a feed,
-  and is refused for its ties just when they name different feeds (src/supply.stet). That the sharing
-  then counts the others as free is only tested.
-
-**Checked on every run,** before anything is written. It's proved that the check (src/audit.stet)
-means just this, and that no plan can be made without passing it:
-- Every bulb is on exactly one circuit.
-- Its circuit's strips cover exactly the steps in which the artist drew it lit.
-- No circuit is over the load limit.
-
-With feeds, it's likewise proved that no plan is made without passing a check (src/supply.stet) that:
-- Every circuit is on exactly one feed, which is its drum's if that names one.
-- Every bulb of a panel that names a feed is on a circuit of that feed.
-- No feed draws more than its rating, wherever each drum is in its turn. A sharing is refused for
-  its load only if it really would overload a feed.
-
-It's also proved that splitting a group by load neither loses nor repeats a bulb, and that the
-group's strips cover just its timing. Finding the groups is only tested, against a plain version.
+  lit in every frame.
+- The peak of the whole show, or of one feed, is never exceeded in steady watts, wherever each drum
+  is in its turn. Some position of the drums reaches it (src/power.stet).
+- A circuit is tied just when its drum, or the panel of one of its bulbs, names a feed. It's refused
+  for its ties just when they name different feeds (src/supply.stet).
 
 **Only tested:**
 - That a design which can be built is accepted, and that a turn has no more steps than it needs.
+- Finding the groups, which is compared with a plain version.
 - That the packing meets its lower bound. It's compared with exact answers on groups of up to 200
   bulbs, and with the bound on groups of thousands, of up to six everyday wattages. Packing mixed
   wattages is NP-hard, so a group can still miss its bound: rarely and by one circuit with such
-  bulbs, and by more if it has dozens of finely graded wattages. The bound is still true then, but
-  the saving that `plan` mentions may be out of reach.
-- How good the sharing is. It's compared with trying every sharing, and with placing the heaviest
-  first. Beyond three feeds or twelve free circuits, a design may be refused though some sharing
-  would fit.
+  bulbs. It can miss by more if it has dozens of finely graded wattages, or even a few, as with
+  0.072 W bulbs among floodlights under a limit of 5,000 W. The bound is still true then, but the
+  saving that `plan` mentions may be out of reach.
+- How good the sharing is, and that it treats every untied circuit as free. It's compared with trying
+  every sharing, and with placing the heaviest first. Beyond three feeds or twelve free circuits, a
+  design may be refused though some sharing would fit. Three phases and a generator are four feeds.
 - The connected and average loads, and which feed or circuit a refusal names.
 - That a panel's feed changes no circuit's bulbs or name.
 - That planning ends soon. test/in_time.py tries groups of up to 4,000 wattages, and 10,000 circuits
   on up to 1,000 feeds.
-- Reading a design, the gears (within 0.1% of the frame time), the copper's measurements, the glow,
-  all that's printed or written, and that an output never replaces the design.
+- The gears (within 0.1% of the frame time), the copper's measurements, the glow, and that an output
+  never replaces the design.
 
 Three scripts read the built program's files as their users would. test/as_built.py rebuilds 100,000
 bulbs from the wiring list and from where the copper lies on the templates, and test/as_filmed.py
