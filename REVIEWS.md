@@ -39,3 +39,41 @@ README.md or NOTES.md allows each of these, but each could hurt a user. The wors
    and not 959 W. Eight circuits of the side drum's pictures would run on alone in a power cut.
 6. **Bulbs placed below a panel's last frame stay dark, with no warning,** even if that frame names
    their part. `line rim …`, `frame rim`, `line rim …` gives the second line a never-lit circuit.
+
+## 2027-01-09, at ef8e667: no bug found
+
+This one looked where the review above didn't: the film, the shapes and the command line.
+
+### What I tried
+- 600 random films against a separate model of the gears and the glow, at every rate, with warm and
+  cool times from 1 ms to 60 s. Each bulb's red level was within 4 of 255 in every picture.
+- 3,000 films of odd extents, far from the origin, with up to 80 drums and widths from 64 to 4,096.
+  None panicked, and Go's GIF decoder read them all. One core and four give the same bytes.
+- 9,000 lines, curves and arcs against a separate model (within 0.4 mm), and 100,000 gear trains,
+  half of them at awkward ratios (within 0.014% of the frame time).
+- Odd folder names, links, a named pipe, odd lengths and rates, an interrupted `frames`, and two runs
+  at once. Templates with noncharacters in a name are still XML. I had no way to render one.
+- Shows of up to 1,000 groups of mixed wattages: all met their bounds, in 1.3 s at worst. A million
+  bulbs, each with its own timing, took 3 s to plan, or 5 s with three feeds, and 1.3 GB.
+
+### More gaps for the owner to decide
+Nothing rules these out, but each could mislead or hurt a user. The worst is first.
+
+7. **At one picture a frame, each picture shows the frame before.** It's taken at the instant of the
+   switch, before any bulb has warmed. Light three bulbs in turn, at the default 250 ms, and run
+   `frames` with `--rate 4`: the pictures show bulbs 3, 1 and 2. At any rate, the first picture shows
+   the last frame. With `--rate 2`, a blink of two frames seems to stand still. There's no warning.
+8. **Two bulbs can be put in one place, with no warning.** Take `line rim a 3 0,0 100,0` and then
+   `line rim a 3 100,0 100,100`. The corner gets bulbs 3 and 4, so with `frame rim:1/2` and
+   `frame rim:2/2` it never goes dark. The example has three bulbs at 2050,1730, on three circuits:
+   the first of each of the oil lamp's flames. Nobody can build that as it's listed.
+9. **Only README.md mentions the surge of cold filaments.** One blinking 100 W bulb, with `limit 100`
+   and `feed g 100`, gets "100 of 100 W" from `power`, and no word that these are steady watts.
+10. **A drum too long to build is accepted.** 300 bulbs with different timings get "150 mm across,
+    4500 mm of tracks", and a template that's one sheet, 4.56 m long.
+11. **A short film loops at the wrong pace,** since a turn is rounded to whole pictures. At the default
+    rate, two frames of 250 ms loop in 520 ms, and two of 50 ms in 120 ms.
+12. **Two runs of `frames` into one new folder can both exit with 0,** though one's pictures replace
+    the other's. An interrupted run leaves whole pictures, which look like a shorter film.
+13. **A lone carriage return doesn't end a comment.** In a file with mixed line endings,
+    `frame b:1 # one`, CR, `frame b:2` loses its second frame, with no warning.
