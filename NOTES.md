@@ -1,12 +1,7 @@
 # Notes
 
 ## Open questions
-- What if one circuit is tied to two feeds? Two panels of a drum may name different feeds and have
-  bulbs with the same timing on one circuit. Circuits have to keep their bulbs, so rule 11 can't be
-  met, and the design is refused. Splitting the circuit would accept it, but would add tracks and
-  change names.
-- May a panel name a different feed from its drum's? The ticket doesn't lift rule 7, and no sharing
-  keeps both that and rule 11, so the design is refused. Naming the drum's own feed is fine.
+None.
 
 ## Rules that must always hold
 1. Every bulb is on exactly one circuit.
