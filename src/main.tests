@@ -627,3 +627,34 @@ test "a circuit that's tied to two feeds exits with 1, and nothing is written" w
     expect read_file_bytes("out") is none and read_file_bytes("out/frame-0001.gif") is none
   })
 }
+
+test "a full generator leaves the phases even" with scenarios {
+  show = """
+    limit 100
+    feed red 1000
+    feed yellow 1000
+    feed generator 100
+    lamp big watts=100
+    drum gate
+    drum side
+    panel arch drum=gate
+    line a big 10 0,0 900,0
+    frame a
+    panel durga drum=side feed=generator
+    bulbs face big 0,100
+    frame face
+    """
+  expected = """
+    Connected 1100 W
+    Peak 1100 W
+    Average 1100 W
+    Feed red: 500 of 1000 W: gate:1 gate:2 gate:3 gate:4 gate:5
+    Feed yellow: 500 of 1000 W: gate:6 gate:7 gate:8 gate:9 gate:10
+    Feed generator: 100 of 100 W: side:1
+
+    """
+  with_tool(() => {
+    write_file("in", show)
+    expect run_command("power in") == CommandResult { stdout: expected }
+  })
+}
