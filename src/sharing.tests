@@ -1,3 +1,4 @@
+import bitset { BitSet }
 import random
 import ./loads
 
@@ -28,9 +29,12 @@ fn Problem.plain_fullness(self, feeds: [Int], feed: Int) -> Int {
   6 * loads.plain_peak(carried) / @ratings[feed]
 }
 
-fn Problem.greatest_fullness(self, feeds: [Int]) -> Int {
-  List.filled_by(@ratings.size, feed => @plain_fullness(feeds, feed)).max() else panic("no feed")
+// The better of two sharings has the lesser list.
+fn Problem.fullest_first(self, feeds: [Int]) -> List<Int> {
+  List.filled_by(@ratings.size, feed => @plain_fullness(feeds, feed)).sorted().reversed()
 }
+
+fn Problem.greatest_fullness(self, feeds: [Int]) -> Int { @fullest_first(feeds)[0] }
 
 fn Problem.plain_heaviest_first(self) -> List<Int> {
   var feeds = @ties.map(tie => Int(tie else -1))
@@ -77,7 +81,7 @@ fn Problem.plain_best(self, chosen: List<Int>) -> List<Int> {
   if chosen.size == @loads.size { return chosen }
   if @ties[chosen.size] is some(feed) { return @plain_best(chosen + [Int(feed)]) }
   tried = List.filled_by(@ratings.size, feed => @plain_best(chosen + [feed]))
-  tried.min_by(feeds => @greatest_fullness(feeds)) else panic("no feed")
+  tried.min_by(feeds => @fullest_first(feeds)) else panic("no feed")
 }
 
 test "a few circuits get the best sharing, and the earliest feeds among equals" (seed: u64) {
@@ -91,6 +95,25 @@ test "so do twelve free circuits, however many are tied" {
   var rng = random.new(u64(each(0..10)))
   problem = random_problem(edit rng, 2, 12)
   expect problem.share().map(feed => Int(feed)) == problem.plain_best([])
+}
+
+test "equal phases get equal numbers of like circuits, whatever the generator carries" (seed: u64) {
+  var rng = random.new(seed)
+  (phase_count, free_count) = (2, rng.below(13))
+  generator = rng.below(phase_count + 1)
+  var ratings = List.filled(phase_count, Milliwatts(1000))
+  ratings.insert(generator, 1 + rng.below(20))
+  like = Load { ..loads.random_load(edit rng), timing: BitSet.of_words([1]) }
+  problem = Problem {
+    ratings,
+    ties: List.filled(free_count, none) + [generator],
+    loads: List.filled(free_count, like) + [loads.random_load(edit rng)],
+  }
+
+  feeds = problem.share()
+  var counts = List.filled_by(ratings.size, feed => feeds.count(own => own == feed))
+  counts.remove(generator)
+  expect counts.all(one => counts.all(other => one <= other + 1))
 }
 
 test "no move or swap is left that would make a larger sharing better" (seed: u64) {
