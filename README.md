@@ -67,8 +67,9 @@ off it.
 
 With feeds, each circuit is put on one, and `power` gives each feed's peak, rating and circuits. A
 feed's fullness is its peak divided by its rating, and the sharing makes the greatest fullness small.
-- With at most three feeds and twelve free circuits, it's the least possible. Among equals, the first
-  circuit takes the earliest feed that it can, then the second, and so on.
+- With at most three feeds and twelve free circuits, the sharing is the best possible: the fullest
+  feed is as little full as it can be, then the second fullest, and so on through all the feeds. Among
+  equals, the first circuit takes the earliest feed that it can, then the second, and so on.
 - Otherwise it places the tied circuits, and then the free ones, heaviest first, each on the feed
   that would be least full with it. Ties go to the earlier circuit and feed. Then it relieves the
   fullest feed by moving and swapping free circuits, for a fixed amount of work. The example entrance

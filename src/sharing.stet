@@ -4,7 +4,8 @@
 import ./design { Milliwatts }
 import ./meter { Fullness, Load, Meter, no_load }
 
-// Within both of these limits, every sharing is tried.
+// Within both of these limits, the sharing is the best possible: the fullest feed is as little full
+// as it can be, then the second fullest, and so on. Among equals, early circuits get early feeds.
 const few_feeds = 3
 const few_free_circuits = 12
 
@@ -19,6 +20,15 @@ pub data Problem { ratings: List<Milliwatts>, ties: List<Size?>, loads: List<Loa
 
 // A sharing in the making, with a feed for each circuit and a meter for each feed.
 type Board { feeds: List<Size>, meters: List<Meter> }
+
+// Some of the free circuits, shared among the first feeds. A feed that hasn't been added counts as
+// empty, and a circuit that's left out counts as on the first feed.
+type Split { fullest_first: [Fullness; few_feeds], feeds: [u8; few_free_circuits] }
+
+const no_split = Split {
+  fullest_first: [Fullness { peak: 0, rating: 1 }; few_feeds],
+  feeds: [0; few_free_circuits],
+}
 
 // A circuit moves to another feed, and may send back one of that feed's.
 type Trade { circuit: Size, to: Size, in_return: Size? }
@@ -52,51 +62,66 @@ fn Board.place(edit self, circuit: Size, load: Load, feed: Size) {
   @meters[feed].add(load)
 }
 
-// A sharing's number has a digit for each free circuit, which is its feed. The first circuit's is
-// the highest, so counting up meets first the sharing that's preferred among equals.
+// Adds one feed at a time, and keeps only the best split of each subset of the free circuits. That
+// loses nothing, since the better of two splits is still better when both get the same next feed.
 fn Board.place_best(edit self, loads: [Load], free: [Size]) {
-  var tables = List<List<Fullness>>()
-  for edit each in @meters { tables.push(fullness_by_subset(edit each, loads, free)) }
-  var best = 0, least = greatest_fullness(tables, subsets_of(0, tables.size, free.size))
-  for number in 1..tables.size.pow(free.size) {
-    fullness = greatest_fullness(tables, subsets_of(number, tables.size, free.size))
-    if fullness.is_below(least) { (best, least) = (number, fullness) }
+  var best =
+    fullness_by_subset(edit @meters[0], loads, free).map(each => no_split.adding(0, 0, each))
+  for feed in 1..@meters.size {
+    table = fullness_by_subset(edit @meters[feed], loads, free)
+    best = List.filled_by(table.size, subset => best_split(subset, best, feed, table))
   }
 
-  for circuit in reverse free {
-    @place(circuit, loads[circuit], best % tables.size)
-    best /= tables.size
-  }
+  whole = best[best.size - 1]
+  for at, circuit in free { @place(circuit, loads[circuit], whole.feeds[at]) }
 }
 
-// A subset has a bit for each circuit, and the first circuit's is the highest.
+// A subset has a bit for each circuit, and the first circuit's is the lowest.
 fn fullness_by_subset(edit feed: Meter, loads: [Load], circuits: [Size]) -> List<Fullness> {
-  first = circuits.first() else return [feed.fullness]
-  var table = fullness_by_subset(edit feed, loads, circuits[1..])
-  feed.add(loads[first])
-  table.append(fullness_by_subset(edit feed, loads, circuits[1..]))
-  feed.remove(loads[first])
+  last = circuits.last() else return [feed.fullness]
+  others = circuits[..circuits.size - 1]
+  var table = fullness_by_subset(edit feed, loads, others)
+  feed.add(loads[last])
+  table.append(fullness_by_subset(edit feed, loads, others))
+  feed.remove(loads[last])
   table
 }
 
-// The subset of the free circuits that a sharing puts on each feed.
-fn subsets_of(number: Int, feed_count: Int, free_count: Int) -> [Int; few_feeds] {
-  var subsets = [0; few_feeds], digits = number
-  for bit in 0..free_count {
-    subsets[digits % feed_count] |= 1 << bit
-    digits /= feed_count
+// Tries each part of a subset on the feed, with the rest on the earlier feeds.
+fn best_split(subset: Int, earlier: [Split], feed: Size, table: [Fullness]) -> Split {
+  var best = earlier[subset].adding(feed, 0, table[0]), part = subset
+  while part > 0 {
+    split = earlier[subset ^ part].adding(feed, part, table[part])
+    if split.is_better_than(best) { best = split }
+    part = (part - 1) & subset
   }
 
-  subsets
+  best
 }
 
-fn greatest_fullness(tables: [List<Fullness>], subsets: [Int]) -> Fullness {
-  var greatest = tables[0][subsets[0]]
-  for feed in 1..tables.size {
-    greatest = meter.fuller(greatest, tables[feed][subsets[feed]])
+// Adds the next feed, which is this full with this subset of the circuits.
+fn Split.adding(self, feed: Size, subset: Int, fullness: Fullness) -> Split {
+  var split = copy self, rank = feed
+  while rank > 0 and split.fullest_first[rank - 1].is_below(fullness) {
+    split.fullest_first[rank] = split.fullest_first[rank - 1]
+    rank -= 1
   }
 
-  greatest
+  split.fullest_first[rank] = fullness
+  for at, edit own in split.feeds {
+    if ((subset >> at) & 1) == 1 { own = u8(feed) }
+  }
+
+  split
+}
+
+fn Split.is_better_than(self, other: Split) -> Bool {
+  for rank, fullness in @fullest_first {
+    if fullness.is_below(other.fullest_first[rank]) { return true }
+    if other.fullest_first[rank].is_below(fullness) { return false }
+  }
+
+  @feeds < other.feeds
 }
 
 fn Board.place_heaviest_first(edit self, loads: [Load], free: [Size]) {
