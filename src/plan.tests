@@ -36,6 +36,27 @@ test "a refusal names the fullest feed, and the earliest among equals" {
   expect refusal(text) == "feed f1 would peak at 4 W, over its 2 W, in the best sharing found"
 }
 
+// No two bulbs fit on one circuit. Each feed is rated for just the bulbs that were drawn for it.
+test "a show that fits four feeds is never refused, with up to twelve free circuits" (seed: u64) {
+  var rng = random.new(seed), text = "limit 100\ndrum d0\ndrum d1", draws = [[[0; 3]; 2]; 4]
+  for n in 0..each(6, 12) {
+    (feed, drum, watts) = (rng.below(4), n % 2, 51 + rng.below(50))
+    text += "\nlamp l{n} watts={watts}\npanel p{n} drum=d{drum}\nbulbs b l{n} 0,0"
+    for edit draw in draws[feed][drum] {
+      is_lit = rng.below(4) > 0
+      text += if is_lit { "\nframe b" } else { "\nframe" }
+      if is_lit { draw += watts }
+    }
+  }
+
+  for feed, drums in draws {
+    peak = drums.sum(steps => steps.max() else panic("a drum has steps"))
+    text += "\nfeed f{feed} {max(peak, 1)}"
+  }
+
+  expect refusal(text) == "accepted"
+}
+
 // All the bulbs are always lit, so the limit alone decides which of them share a circuit.
 fn with_ties(limit: Int, drum: Str, panels: [Str]) -> Text {
   var text = "limit {limit}\nfeed mains 99\nfeed generator 99\nlamp a watts=5\ndrum gate {drum}"

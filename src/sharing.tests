@@ -86,7 +86,7 @@ fn Problem.plain_best(self, chosen: List<Int>) -> List<Int> {
 
 test "a few circuits get the best sharing, and the earliest feeds among equals" (seed: u64) {
   var rng = random.new(seed)
-  (feed_count, free_count) = (1 + rng.below(3), rng.below(7))
+  (feed_count, free_count) = (1 + rng.below(4), rng.below(7))
   problem = random_problem(edit rng, feed_count, free_count)
   expect problem.share().map(feed => Int(feed)) == problem.plain_best([])
 }
@@ -99,7 +99,7 @@ test "so do twelve free circuits, however many are tied" {
 
 test "equal phases get equal numbers of like circuits, whatever the generator carries" (seed: u64) {
   var rng = random.new(seed)
-  (phase_count, free_count) = (2, rng.below(13))
+  (phase_count, free_count) = (2 + rng.below(2), rng.below(13))
   generator = rng.below(phase_count + 1)
   var ratings = List.filled(phase_count, Milliwatts(1000))
   ratings.insert(generator, 1 + rng.below(20))
