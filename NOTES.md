@@ -14,9 +14,10 @@ None.
 7. With feeds, every circuit is on exactly one, which is its drum's if that names one. No feed ever
    draws more than its rating, wherever each drum is in its turn.
 8. A printed peak is never exceeded, and some position of the drums reaches it.
-9. With at most three feeds and twelve free circuits, no other sharing is better: the fullest feed
-   is as little full as possible, then the second fullest, and so on. Otherwise the greatest fullness
-   is no worse than by placing the heaviest circuit first, as README.md describes.
+9. With at most four feeds and twelve free circuits, no other sharing is better, so a show that fits
+   is never refused for its load. The best has its fullest feed as little full as possible, then its
+   second fullest, and so on. Beyond those limits, the greatest fullness is no worse than by placing
+   the heaviest circuit first, as README.md describes.
 10. Every command and run gives a design the same sharing.
 11. Every bulb of a panel that names a feed draws from that feed. Naming one changes no circuit's
     bulbs or name, and a circuit that it ties isn't a free one under rule 9.

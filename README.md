@@ -67,9 +67,9 @@ off it.
 
 With feeds, each circuit is put on one, and `power` gives each feed's peak, rating and circuits. A
 feed's fullness is its peak divided by its rating, and the sharing makes the greatest fullness small.
-- With at most three feeds and twelve free circuits, the sharing is the best possible: the fullest
-  feed is as little full as it can be, then the second fullest, and so on through all the feeds. Among
-  equals, the first circuit takes the earliest feed that it can, then the second, and so on.
+- With at most four feeds and twelve free circuits, the sharing is the best possible: the fullest
+  feed is as little full as it can be, then the second fullest, and so on through all the feeds.
+  Among equals, the first circuit takes the earliest feed that it can, then the second, and so on.
 - Otherwise it places the tied circuits, and then the free ones, heaviest first, each on the feed
   that would be least full with it. Ties go to the earlier circuit and feed. Then it relieves the
   fullest feed by moving and swapping free circuits, for a fixed amount of work. The example entrance
@@ -129,8 +129,9 @@ If the design has feeds (src/supply.stet):
   0.072 W bulbs among floodlights under a limit of 5,000 W. The bound is still true then, but the
   saving that `plan` mentions may be out of reach.
 - How good the sharing is, and that it treats every untied circuit as free. It's compared with trying
-  every sharing, and with placing the heaviest first. Beyond three feeds or twelve free circuits, a
-  design may be refused though some sharing would fit. Three phases and a generator are four feeds.
+  every sharing, and with placing the heaviest first, and tried on shows that only just fit four
+  feeds. Beyond four feeds or twelve free circuits, a design may be refused though some sharing would
+  fit.
 - The connected and average loads, and which feed or circuit a refusal names.
 - That a panel's feed changes no circuit's bulbs or name.
 - That planning ends soon. test/in_time.py tries groups of up to 4,000 wattages, and 10,000 circuits

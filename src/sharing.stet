@@ -6,7 +6,7 @@ import ./meter { Fullness, Load, Meter, no_load }
 
 // Within both of these limits, the sharing is the best possible: the fullest feed is as little full
 // as it can be, then the second fullest, and so on. Among equals, early circuits get early feeds.
-const few_feeds = 3
+const few_feeds = 4
 const few_free_circuits = 12
 
 // Trading stops after this much work, which is counted and not timed, so that every run agrees. A
