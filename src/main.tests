@@ -788,3 +788,49 @@ test "three phases beside a full generator are even, with circuits that take tur
     expect run_command("power in") == CommandResult { stdout: expected }
   })
 }
+
+test "bulbs below a panel's last frame exit with 1, at the first line of them" with scenarios {
+  show = """
+    limit 100
+    lamp gold watts=1
+    drum gate
+    panel arch drum=gate
+    line rim gold 3 0,0 100,0
+    frame rim
+    line rim gold 3 0,50 100,50
+    bulbs star gold 50,100
+    panel lotus drum=gate
+    bulbs bud gold 0,200
+    frame bud
+    """
+  message = "no frame comes after these bulbs"
+  with_tool(() => {
+    write_file("in", show)
+    expect run_command("plan in")
+      == CommandResult { exit_code: 1, stderr: "lightdrum: in:7: {message}\n" }
+  })
+}
+
+test "bulbs between two frames are lit only by the frames below them" with scenarios {
+  show = """
+    limit 100
+    lamp gold watts=1
+    drum gate
+    panel arch drum=gate
+    line rim gold 3 0,0 100,0
+    frame rim
+    line rim gold 3 0,50 100,50
+    bulbs spare gold 50,100
+    frame rim
+    """
+  expected = """
+    Connected 7 W
+    Peak 6 W
+    Average 4.5 W
+
+    """
+  with_tool(() => {
+    write_file("in", show)
+    expect run_command("power in") == CommandResult { stdout: expected }
+  })
+}
