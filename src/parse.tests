@@ -75,6 +75,52 @@ test "a panel may go back to an earlier drum" {
   expect drums[1].bulbs.size == 1 and drums[1].panels.map(panel => panel.name) == ["q"]
 }
 
+// A `frame` here lights every part that's above it in its panel.
+type Line = new_part | same_part | frame | blank
+type Lines = List<Line> where it.size <= 8
+
+// What's wrong with a panel whose own line has this number, if anything is.
+fn plain_complaint(number: Int, lines: [Line]) -> Text? {
+  if lines.all(line => line is :frame | :blank) { return "{number}: panel p{number} has no bulbs" }
+  if not lines.has(:frame) { return "{number}: panel p{number} has no frames" }
+  for at, line in lines {
+    if line is :new_part | :same_part and not lines[at..].has(:frame) {
+      return "{number + 1 + at}: no frame comes after these bulbs"
+    }
+  }
+
+  none
+}
+
+test "a design is accepted just if a frame of its own panel can light each bulb" (
+  first: Lines,
+  second: Lines?,
+) {
+  var text = "limit 9\nlamp a watts=1\ndrum d", expected: Text? = none
+  for lines in [first, second].filter_map(panel => panel) {
+    number = text.count("\n") + 2
+    expected = expected else plain_complaint(number, lines)
+    text += "\npanel p{number} drum=d"
+    var parts = List<Text>()
+    for at, line in lines {
+      if line is :new_part or (line is :same_part and parts.is_empty()) { parts.push("b{at}") }
+      text += match line {
+        :new_part => "\nbulbs {parts[parts.size - 1]} a 0,0"
+        :same_part => "\nline {parts[parts.size - 1]} a 2 0,0 9,0"
+        :frame => "\nframe {parts.join(" ")}"
+        :blank => "\n# frame"
+      }
+    }
+  }
+
+  expect complaint(text) == (expected else "accepted")
+  if expected is none {
+    for panel in parse(text).drums[0].panels {
+      expect panel.frames.last()?.list().size == panel.bulb_count
+    }
+  }
+}
+
 // Keyboards type the Bengali letter য় as one character or as two, which look just the same.
 const spellings: [Str] = ["পা\u{9df}", "পা\u{9af}\u{9bc}"]
 
