@@ -21,6 +21,7 @@ None.
 10. Every command and run gives a design the same sharing.
 11. Every bulb of a panel that names a feed draws from that feed. Naming one changes no circuit's
     bulbs or name, and a circuit that it ties isn't a free one under rule 9.
+12. Every bulb of an accepted design has a frame of its panel below it.
 
 ## Other rules
 - Every circuit that isn't direct has a track, even one that's always lit (a full ring) or never lit
@@ -39,7 +40,9 @@ None.
   and the motor from 1 to 10,000 rpm. A shape has up to a million bulbs, and a coordinate is within
   a billion of 0.
 - Case counts in a name, but whether a letter was typed as one character or as two doesn't.
-- A frame lights only bulbs that were placed above it in the file.
+- Bulbs with no frame below them are reported once their panel has been read. So a mistake within
+  any of its lines comes first, such as a misspelled `frame`, or a part that's taken up again after
+  another.
 - A closed line or curve, or a full circle, has one bulb where its ends meet.
 - Gears have 12 to 96 teeth. If they can't give the frame time exactly, `plan` and the preview use
   the time that they do give. Panels on different drums aren't kept in step.

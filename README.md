@@ -46,6 +46,9 @@ brackets may be left out, and show their defaults.
 | `arc PART LAMP COUNT X,Y RADIUS FROM TO` | The same around a center, in degrees counterclockwise from the right. |
 | `frame ...` | The next frame, and what's lit in it: a whole part `rays`, one bulb `rays:3`, a range `rays:3-9`, or every second bulb, `rays:3-9/2` or `rays:3/2`. |
 
+A frame lights only bulbs that are placed above it. Bulbs may come between two frames, but a design
+that places any below its panel's last frame is refused.
+
 A drum's turn has as many steps as the least common multiple of its panels' frame counts. Bulbs with
 the same timing over a turn form a group, even across panels, and each group is packed into circuits.
 

@@ -32,6 +32,7 @@ type Draft {
   first_bulb: Size,
   part_names: Names = Names { kind: "part" },
   frames: List<BitSet> = [],
+  unframed_line: Int? = none,  // the first line of bulbs that has no frame below it yet
 }
 
 // The keys are in NFC, since a letter such as য় can be typed as one character or as two.
@@ -109,6 +110,7 @@ fn Parser.read(edit self, statement: Statement, edit draft: Draft?) {
       var lit = BitSet.new()
       for word in words { panel.select(@drums[panel.drum].parts, word, edit lit) }
       panel.frames.push(lit)
+      panel.unframed_line = none
     }
     else => {
       shape = Shape.from_name(statement.keyword)
@@ -117,6 +119,7 @@ fn Parser.read(edit self, statement: Statement, edit draft: Draft?) {
       [part, lamp, ..] = words else fail shape.usage()
       points = shape.place(words[2..])
       panel.add_bulbs(edit @drums[panel.drum], part, @lamp_names.find(lamp), points)
+      if panel.unframed_line is none { panel.unframed_line = statement.line }
     }
   }
 }
@@ -163,10 +166,14 @@ fn Parser.start_panel(edit self, line: Int, words: [Str]) -> Draft {
 }
 
 fn Parser.finish_panel(edit self, take draft: Draft) {
-  Draft { line, name, drum, feed, first_bulb, frames, .. } = take draft
+  Draft { line, name, drum, feed, first_bulb, frames, unframed_line, .. } = take draft
   bulb_count = @drums[drum].bulbs.size - first_bulb
   if bulb_count == 0 { fail Error { line, message: "panel {name} has no bulbs" } }
   if frames.is_empty() { fail Error { line, message: "panel {name} has no frames" } }
+  if unframed_line is not none {
+    fail Error { line: unframed_line, message: "no frame comes after these bulbs" }
+  }
+
   @drums[drum].panels.push(Panel { name, first_bulb, bulb_count, frames, feed })
 }
 

@@ -121,6 +121,12 @@ test "a design is accepted just if a frame of its own panel can light each bulb"
   }
 }
 
+test "a mistake within a line is reported before the lack of a frame below it" {
+  text = "{row}frame row\nbulbs dot red 0,0"
+  expect complaint("{text}\nfrme dot").starts_with("8: expected a statement")
+  expect complaint("{text}\nbulbs row red 0,0") == "8: there's already a part named row"
+}
+
 // Keyboards type the Bengali letter য় as one character or as two, which look just the same.
 const spellings: [Str] = ["পা\u{9df}", "পা\u{9af}\u{9bc}"]
 
