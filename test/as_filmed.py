@@ -90,9 +90,14 @@ def watch(drawn, pictures):
     return now
 
 
-def film(command, out, *options):
-    arguments = [command, "grid.lights", "-o", out, "--width", str(WIDTH), *options]
+def film(command, out, *options, design="grid.lights"):
+    arguments = [command, design, "-o", out, "--width", str(WIDTH), *options]
     subprocess.check_call([os.environ["PROGRAM"], *arguments])
+
+
+def stills(folder):
+    names = sorted(os.listdir(folder))
+    return [picture for name in names for picture in play(f"{folder}/{name}")]
 
 
 drawn = draw()
@@ -101,5 +106,15 @@ assert watch(drawn, play("turn.gif")) == 15 * 250  # one turn of the slowest dru
 film("preview", "long.gif", "--length", "8s")
 assert watch(drawn, play("long.gif")) == 8000
 film("frames", "stills", "--rate", "10", "--length", "7s")
-stills = [picture for name in sorted(os.listdir("stills")) for picture in play(f"stills/{name}")]
-assert watch(drawn, stills) == 7000
+assert watch(drawn, stills("stills")) == 7000
+
+# At one picture a frame, each picture shows its own frame, even with everyday filaments.
+with open("chase.lights", "w") as file:
+    file.write("limit 5\nlamp a watts=1\ndrum d\npanel p drum=d\nline b a 3 0,0 300,0\n")
+    file.write("frame b:1\nframe b:2\nframe b:3\n")
+film("frames", "chase", "--rate", "4", design="chase.lights")
+film("preview", "chase.gif", "--rate", "4", design="chase.lights")
+places = {1: MARGIN, 2: WIDTH // 2, 3: WIDTH - MARGIN}
+for pictures in (stills("chase"), play("chase.gif")):
+    brightest = [max(places, key=lambda n: reds[MARGIN * WIDTH + places[n]]) for reds, _ in pictures]
+    assert brightest == [1, 2, 3], f"the brightest bulbs are {brightest}"
