@@ -105,13 +105,17 @@ test "the drums below the panels are shown at the same moment" {
   expect three_drums_below(seconds) == drum_view.draw(samples.three_drums(), seconds, 90, 10)
 }
 
-test "every picture shows its own moment, through several batches" {
+test "every picture shows the middle of its own time, at any rate and through several batches" {
   made = samples.three_drums()
-  camera = Camera(made, 64, 25)
+  rate = each(1, 2, 4, 5, 10, 20, 25, 50)
+  camera = Camera(made, 64, rate)
+  delay = 100 / rate  // in hundredths of a second
   var taken = 0
   camera.each_picture(2 * batch_size + 1, (index, picture) => {
+    (start, end) = (taken * delay, (taken + 1) * delay)
+    middle = camera.pixels_at(F64(start + end) / 200.0)
     expect index == taken
-    expect picture == gif.picture(64, 71, palette.reduce(camera.pixels_at(F64(taken) / 25.0)), 4)
+    expect picture == gif.picture(64, 71, palette.reduce(middle), u16(delay))
     taken += 1
   })
 

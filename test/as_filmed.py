@@ -77,11 +77,11 @@ def play(path):
 
 
 def watch(drawn, pictures):
-    """Checks the pictures in turn, and returns how long they last."""
+    """Checks each picture against the middle of its time, and returns how long they all last."""
     now, spacing = 0, (WIDTH - 2 * MARGIN) / (SIDE - 1)
     for reds, delay in pictures:
         for (row, column), lit in drawn.items():
-            frame, since = divmod(now, PANELS[row][1])
+            frame, since = divmod(now + delay // 2, PANELS[row][1])
             if since >= SETTLED:
                 red = reds[int(MARGIN + row * spacing) * WIDTH + int(MARGIN + column * spacing)]
                 is_right = red > 200 if lit[frame % len(lit)] else red < 50
@@ -107,6 +107,9 @@ film("preview", "long.gif", "--length", "8s")
 assert watch(drawn, play("long.gif")) == 8000
 film("frames", "stills", "--rate", "10", "--length", "7s")
 assert watch(drawn, stills("stills")) == 7000
+for rate in (1, 2, 4, 5, 10, 20, 25, 50):
+    film("preview", "short.gif", "--rate", str(rate), "--length", "3s")
+    assert watch(drawn, play("short.gif")) == 3000
 
 # At one picture a frame, each picture shows its own frame, even with everyday filaments.
 with open("chase.lights", "w") as file:
