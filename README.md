@@ -56,6 +56,12 @@ If all of a drum's circuits are direct, it has no tracks, and nobody has to buil
 as a drum: `plan` gives its gears, its diameter has to suit its steps, and its turn can set a film's
 length.
 
+## The film
+
+`preview` and `frames` take each picture, of both bulbs and drums, at the middle of the time that it
+stands for. At `--rate 4`, that's after 125 ms, 375 ms, 625 ms and so on, which gives one still of
+each frame of 250 ms. A rate below one picture a frame misses frames.
+
 ## The supply
 
 `power` prints three loads. *Connected* is all the bulbs. *Peak* is the most that they can draw at

@@ -69,13 +69,17 @@ fn Camera.drums_height(self) -> Size { @view.width / 9 }
 fn Camera.each_picture<E>(self, count: Int, visit: fn(Int, [u8]) fails E) {
   for first in 0..count by batch_size {
     pictures = parallel.filled_by(min(batch_size, count - first), at => {
-      image = palette.reduce(@pixels_at(F64(first + at) / F64(@rate)))
+      image = palette.reduce(@pixels_at(@moment_of(first + at)))
       gif.picture(u16(@view.width), u16(@height()), image, u16(100 / @rate))
     })
 
     for at, picture in pictures { visit(first + at, picture) }
   }
 }
+
+// A picture is taken at the middle of the time that it stands for. Its start often falls on a
+// switch, when the bulbs still show the frame before.
+fn Camera.moment_of(self, index: Int) -> F64 { (F64(index) + 0.5) / F64(@rate) }
 
 fn Camera.pixels_at(self, seconds: F64) -> List<u32> {
   var scene = Canvas(@view.width, @view.height)
