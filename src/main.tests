@@ -834,3 +834,24 @@ test "bulbs between two frames are lit only by the frames below them" with scena
     expect run_command("power in") == CommandResult { stdout: expected }
   })
 }
+
+test "a lone carriage return ends a comment, and its line" with scenarios {
+  show = "limit 100\r\nlamp gold watts=10\rlamp big watts=30\ndrum gate\npanel arch drum=gate\n"
+    + "bulbs b gold 0,0\nbulbs b big 100,0\nframe b:1 # one\rframe b:2\n"
+  with_tool(() => {
+    write_file("in", show)
+    expect run_command("power in")
+      == CommandResult { stdout: "Connected 40 W\nPeak 30 W\nAverage 20 W\n" }
+  })
+}
+
+test "each kind of line ending counts as one line in a message" with scenarios {
+  show = "limit 100\r\nlamp gold watts=1\r\rdrum gate # the only one\rpanel arch drum=gate\n"
+    + "bulbs rim gold 0,0\rframe rim\r\nbulbs star gold 50,100\r"
+  message = "no frame comes after these bulbs"
+  with_tool(() => {
+    write_file("in", show)
+    expect run_command("wiring in")
+      == CommandResult { exit_code: 1, stderr: "lightdrum: in:8: {message}\n" }
+  })
+}

@@ -26,6 +26,11 @@ test "a design's settings and bulbs are read" {
   expect drum.panels[0].frames.map(frame => frame.list()) == [[0], []]
 }
 
+test "a frame isn't lost after a comment that a carriage return ends" {
+  frames = parse("{row}frame row:1 # one\rframe row:2").drums[0].panels[0].frames
+  expect frames.map(frame => frame.list()) == [[0], [1]]
+}
+
 test "a setting that's left out has the value that README.md gives" {
   read = parse("{row}frame")
   (lamp, drum) = (read.lamps[0], read.drums[0])
