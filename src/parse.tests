@@ -1,3 +1,5 @@
+import random
+
 const head = "limit 100\nlamp red watts=2.5\ndrum d\npanel p drum=d\n"
 const row = head + "bulbs row red 0,0 1,0 2,0 3,0 4,0 5,0\n"
 
@@ -233,6 +235,28 @@ test "a mistake is reported with its line" {
   expect complaint("frame") == "1: a frame needs a panel before it"
   expect complaint("drum d frame=1 frame=2") == "1: frame= is given twice"
   expect complaint("panel p size=2") == "1: expected one of drum= at= feed=, but found \"size=2\""
+}
+
+test "a design is read the same, or refused the same, whichever line endings it has" (seed: u64) {
+  var rng = random.new(seed), lines = "{row}frame row:1\nframe row:2".lines().map(line => "{line}")
+  extras = ["", "", " ", "# frame", "frame row:3", "bulbs row red 6,0", "glow"]
+  for _ in 0..rng.below(5) {
+    lines.insert(rng.below(lines.size + 1), extras[rng.below(extras.size)])
+  }
+
+  var plain = if each(false, true) { "\u{feff}" } else { "" }, mixed = copy plain
+  for line in lines {
+    whole = line + ["", "", " # one"][rng.below(3)]
+    var ending = ["\n", "\r", "\r\n"][rng.below(3)]
+
+    // A line feed straight after a carriage return would be a part of the same ending.
+    if whole.is_empty() and mixed.ends_with("\r") and ending == "\n" { ending = "\r" }
+    plain += "{whole}\n"
+    mixed += whole + ending
+  }
+
+  expect complaint(mixed) == complaint(plain)
+  if complaint(plain) == "accepted" { expect parse(mixed) == parse(plain) }
 }
 
 test "a value out of its range is refused" {
