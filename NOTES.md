@@ -22,6 +22,7 @@ None.
 11. Every bulb of a panel that names a feed draws from that feed. Naming one changes no circuit's
     bulbs or name, and a circuit that it ties isn't a free one under rule 9.
 12. Every bulb of an accepted design has a frame of its panel below it.
+13. A design gives the same outputs and messages whichever line endings it has.
 
 ## Other rules
 - Every circuit that isn't direct has a track, even one that's always lit (a full ring) or never lit

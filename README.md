@@ -29,7 +29,8 @@ file, and 3 if the output can't be written.
       frame disk rays:3/3
 
 Lengths are in millimeters, with y upward, and times are in milliseconds. Names may be in any script,
-and are defined before they're used. A word that begins with `#` starts a comment. Settings in
+and are defined before they're used. A word that begins with `#` starts a comment. A line ends at a
+line feed, a carriage return, or the two together (CR LF), and a file may mix them. Settings in
 brackets may be left out, and show their defaults.
 
 | Statement | Meaning |

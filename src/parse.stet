@@ -54,7 +54,8 @@ fn Names.find(self, word: Str) -> Size {
 
 pub fn parse(text: Str) -> Design {
   var parser = Parser {}, draft: Draft? = none
-  for index, line in text.lines() {
+  unified = with_line_feeds(text)
+  for index, line in unified.lines() {
     words = words_before_comment(line)
     keyword = words.first() else continue
     if keyword == "panel" and draft.take() is some(done) { parser.finish_panel(done) }
@@ -77,6 +78,9 @@ pub fn parse(text: Str) -> Design {
     drums: take parser.drums,
   }
 }
+
+// `lines` doesn't end a line at a lone carriage return.
+fn with_line_feeds(text: Str) -> Text { text.replace("\r\n", "\n").replace("\r", "\n") }
 
 fn words_before_comment(line: Str) -> List<Str> {
   var words = line.words().list()
