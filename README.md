@@ -144,8 +144,8 @@ If the design has feeds (src/supply.stet):
   fit.
 - The connected and average loads, and which feed or circuit a refusal names.
 - That a panel's feed changes no circuit's bulbs or name.
-- That planning ends soon. test/in_time.py tries groups of up to 4,000 wattages, and 10,000 circuits
-  on up to 1,000 feeds.
+- That planning ends soon. test/in_time.py tries groups of up to 4,000 wattages, 10,000 circuits on
+  up to 1,000 feeds, and the best sharing of twelve on four.
 - The gears (within 0.1% of the frame time), the copper's measurements, the glow, and that an output
   never replaces the design.
 

@@ -22,12 +22,12 @@ def plan(wattages, most_bulbs, limit):
     subprocess.check_output([os.environ["PROGRAM"], "plan", name], timeout=PATIENCE)
 
 
-def share(feeds, drums, frame_counts, ties_a_panel):
-    """Shares 10,000 circuits of one bulb each, with random watts and timings."""
+def share(circuits, feeds, drums, frame_counts, ties_a_panel):
+    """Shares circuits of one bulb each, with random watts and timings."""
     rng = random.Random(1)
     lines = ["limit 100"] + [f"feed f{n} {rng.randint(900_000, 1_000_000)}" for n in range(feeds)]
     lines += [f"lamp l{n} watts={rng.randint(50_001, 100_000) / 1000}" for n in range(20)]
-    bulbs = range(1, 10_000 // drums // len(frame_counts) + 1)
+    bulbs = range(1, circuits // drums // len(frame_counts) + 1)
     for drum in range(drums):
         lines.append(f"drum d{drum} diameter=10000 brush=1")
         for count in frame_counts:
@@ -45,7 +45,10 @@ def share(feeds, drums, frame_counts, ties_a_panel):
 for feeds in (3, 1000):
     for drums, frame_counts in [(1, [24]), (1, [35, 36]), (1000, [3, 4])]:
         for ties_a_panel in (False, True):
-            share(feeds, drums, frame_counts, ties_a_panel)
+            share(10_000, feeds, drums, frame_counts, ties_a_panel)
+
+# The most that gets the best possible sharing, in a turn of 15,113 steps.
+share(12, 4, 1, [119, 127], False)
 
 # From a few wattages with many bulbs to the opposite, and from 3 bulbs on a circuit to thousands.
 for wattages, most_bulbs in [(3, 200_000), (12, 3000), (60, 300), (300, 30), (1000, 30), (4000, 1)]:
