@@ -142,12 +142,14 @@ If the design has feeds (src/supply.stet):
   every sharing, and with placing the heaviest first, and tried on shows that only just fit four
   feeds. Beyond four feeds or twelve free circuits, a design may be refused though some sharing would
   fit.
+- That every bulb has a frame below it, and that line endings make no difference. Both are tried on
+  random designs.
 - The connected and average loads, and which feed or circuit a refusal names.
 - That a panel's feed changes no circuit's bulbs or name.
 - That planning ends soon. test/in_time.py tries groups of up to 4,000 wattages, 10,000 circuits on
   up to 1,000 feeds, and the best sharing of twelve on four.
-- The gears (within 0.1% of the frame time), the copper's measurements, the glow, and that an output
-  never replaces the design.
+- The gears (within 0.1% of the frame time), the copper's measurements, the glow, when each picture
+  is taken, and that an output never replaces the design.
 
 Three scripts read the built program's files as their users would. test/as_built.py rebuilds 100,000
 bulbs from the wiring list and from where the copper lies on the templates, and test/as_filmed.py

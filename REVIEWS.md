@@ -1,5 +1,8 @@
 # Reviews
 
+Gaps 2, 4, 6, 7 and 13 below have since been mended, 2 and 4 for up to four feeds and twelve free
+circuits. The owner has kept the refusal in gap 1.
+
 ## 2027-01-09, at 90dfa8b: no bug found
 
 ### What I tried
