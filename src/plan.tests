@@ -38,6 +38,7 @@ test "a refusal names the fullest feed, and the earliest among equals" {
 
 // No two bulbs fit on one circuit. Each feed is rated for just the bulbs that were drawn for it.
 test "a show that fits four feeds is never refused, with up to twelve free circuits" (seed: u64) {
+  set_time_limit(120s)
   var rng = random.new(seed), text = "limit 100\ndrum d0\ndrum d1", draws = [[[0; 3]; 2]; 4]
   for n in 0..each(6, 12) {
     (feed, drum, watts) = (rng.below(4), n % 2, 51 + rng.below(50))

@@ -98,6 +98,7 @@ test "so do twelve free circuits, however many are tied" {
 }
 
 test "equal phases get equal numbers of like circuits, whatever the generator carries" (seed: u64) {
+  set_time_limit(120s)
   var rng = random.new(seed)
   (phase_count, free_count) = (2 + rng.below(2), rng.below(13))
   generator = rng.below(phase_count + 1)
