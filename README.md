@@ -70,8 +70,8 @@ once: drums drift apart, even with equal frame times, so it adds up each drum's 
 *Average* adds up each drum's mean over its steps, rounded to 0.001 W with halves up.
 
 A circuit is *tied* to a feed that its drum names, or that the panel of any of its bulbs names, even
-if it's direct or never lit. Otherwise it's *free*. A panel's feed doesn't change which bulbs share a
-circuit, so other panels' bulbs may come along. If a circuit is tied to two different feeds, by two
+if it's direct or never lit. Otherwise it's *free*. A panel's feed changes no circuit's bulbs or name,
+so other panels' bulbs may come along. If a circuit is tied to two different feeds, by two
 panels or by a panel and its drum, the design is refused. Naming a feed doesn't keep free circuits
 off it.
 
