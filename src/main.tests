@@ -3,6 +3,8 @@ import server/scenarios {
   CommandResult, check_all_or_nothing, read_file, read_file_bytes, run_command, write_file,
 }
 
+with scenarios
+
 const sample = """
   limit 10
   motor 60
@@ -19,12 +21,34 @@ const sample = """
     frame row:1
   """
 
-fn with_tool(scene: fn()) {
-  scenarios.run(main, autostart: false, files: [("in", sample)], scene)
+// Runs a scene on a new machine, whose only file is the design, named "in".
+fn with_design(design: Str, scene: fn()) {
+  scenarios.run(main, autostart: false, files: [("in", design)], scene)
 }
 
-test "plan describes each drum" with scenarios {
-  expected = """
+fn run_on(design: Str, command: Str) -> CommandResult {
+  var ran = CommandResult {}
+  with_design(design, () => { ran = run_command("{command} in") })
+  ran
+}
+
+fn printed(stdout: Str) -> CommandResult { CommandResult { stdout } }
+
+fn refused(message: Str, line: Int? = none) -> CommandResult {
+  place = if line is some(number) { "in:{number}" } else { "in" }
+  CommandResult { exit_code: 1, stderr: "lightdrum: {place}: {message}\n" }
+}
+
+// Expects a command to refuse a design, and to leave nothing at the path "out".
+fn expect_refusal(design: Str, command: Str, message: Str) {
+  with_design(design, () => {
+    expect run_command("{command} in") == refused(message)
+    expect read_file_bytes("out") is none and read_file_bytes("out/frame-0001.gif") is none
+  })
+}
+
+test "plan describes each drum" {
+  expect run_on(sample, "plan") == printed("""
     Motor at 60 rpm, at most 10 W a circuit
 
     Drum      gate
@@ -42,14 +66,11 @@ test "plan describes each drum" with scenarios {
     gate:3       1      5  #.##.#
     gate:4       1      5  .#..#.
 
-    """
-  with_tool(() => {
-    expect run_command("plan in") == CommandResult { stdout: expected }
-  })
+    """)
 }
 
-test "a bad design exits with 1, and a bad argument with 2" with scenarios {
-  with_tool(() => {
+test "a bad design exits with 1, and a bad argument with 2" {
+  with_design(sample, () => {
     write_file("bad", "limit 5\nmotor")
     expect run_command("plan bad")
       == CommandResult { exit_code: 1, stderr: "lightdrum: bad:2: write this as: motor RPM\n" }
@@ -60,25 +81,22 @@ test "a bad design exits with 1, and a bad argument with 2" with scenarios {
   })
 }
 
-test "a design that can't be built exits with 1, and nothing is written" with scenarios {
+test "a design that can't be built exits with 1, and nothing is written" {
   command = each("wiring", "strips", "preview", "frames")
-  with_tool(() => {
-    write_file("in", sample.replace("lamp red watts=5", "lamp dim watts=1\nlamp red watts=11"))
-    expect run_command("{command} in -o out") == CommandResult {
-      exit_code: 1,
-      stderr: "lightdrum: in: one red bulb takes 11 W, which is over the limit of 10 W\n",
-    }
-
-    expect read_file_bytes("out") is none and read_file_bytes("out/frame-0001.gif") is none
-  })
+  show = sample.replace("lamp red watts=5", "lamp dim watts=1\nlamp red watts=11")
+  expect_refusal(
+    show,
+    "{command} -o out",
+    "one red bulb takes 11 W, which is over the limit of 10 W",
+  )
 }
 
-test "the wiring list has each bulb under its circuit" with scenarios {
-  with_tool(() => {
+test "the wiring list has each bulb under its circuit" {
+  with_design(sample, () => {
     expect run_command("wiring in -o list") == CommandResult {}
-    printed = run_command("wiring in").stdout
-    expect read_file("list") == printed
-    expect printed.replace("\r\n", "\n").trim_end() == """
+    list = run_command("wiring in").stdout
+    expect read_file("list") == list
+    expect list.replace("\r\n", "\n").trim_end() == """
       \u{feff}circuit,circuit_watts,panel,part,bulb,x_mm,y_mm,lamp,watts
       gate:1,10,blink,eye,1,0.0,0.0,red,5
       gate:1,10,blink,eye,2,50.0,0.0,red,5
@@ -89,9 +107,9 @@ test "the wiring list has each bulb under its circuit" with scenarios {
   })
 }
 
-test "an output never replaces the design, and a lost one exits with 3" with scenarios {
+test "an output never replaces the design, and a lost one exits with 3" {
   command = each("wiring", "strips", "preview --width 64 --rate 1")
-  with_tool(() => {
+  with_design(sample, () => {
     expect run_command("{command} in -o ./in") == CommandResult {
       exit_code: 2,
       stderr: "lightdrum: the output would overwrite the design\n",
@@ -103,21 +121,19 @@ test "an output never replaces the design, and a lost one exits with 3" with sce
   })
 }
 
-test "whatever fails, a saved list is the old one or the new one" with scenarios {
-  with_tool(() => {
+test "whatever fails, a saved list is the old one or the new one" {
+  with_design(sample, () => {
     write_file("list", "last year's")
     check_all_or_nothing("wiring in -o list")
   })
 }
 
-test "strips draws a piece of copper for each run of lit steps" with scenarios {
-  with_tool(() => {
-    expect run_command("strips in").stdout.count("class='copper'") == 11
-  })
+test "strips draws a piece of copper for each run of lit steps" {
+  expect run_on(sample, "strips").stdout.count("class='copper'") == 11
 }
 
-test "preview writes a GIF of the width that's asked for" with scenarios {
-  with_tool(() => {
+test "preview writes a GIF of the width that's asked for" {
+  with_design(sample, () => {
     expect run_command("preview in -o film --width 80 --rate 1") == CommandResult {}
     film = read_file_bytes("film") else panic("it was saved")
     expect film.starts_with("GIF89a") and film.le16(6) == 80 and film.ends_with(";")
@@ -127,8 +143,8 @@ test "preview writes a GIF of the width that's asked for" with scenarios {
   })
 }
 
-test "frames saves the film's pictures one by one, and never among old ones" with scenarios {
-  with_tool(() => {
+test "frames saves the film's pictures one by one, and never among old ones" {
+  with_design(sample, () => {
     expect run_command("preview in -o film --width 64 --rate 1") == CommandResult {}
     expect run_command("frames in -o stills --width 64 --rate 1") == CommandResult {}
     var joined = List<u8>()
@@ -145,7 +161,7 @@ test "frames saves the film's pictures one by one, and never among old ones" wit
   })
 }
 
-test "power prints the connected, peak and average loads" with scenarios {
+test "power prints the connected, peak and average loads" {
   show = """
     limit 100
     lamp big watts=10.001
@@ -163,19 +179,15 @@ test "power prints the connected, peak and average loads" with scenarios {
     frame
     frame a
     """
-  expected = """
+  expect run_on(show, "power") == printed("""
     Connected 27.502 W
     Peak 25.002 W
     Average 15.002 W
 
-    """
-  with_tool(() => {
-    write_file("in", show)
-    expect run_command("power in") == CommandResult { stdout: expected }
-  })
+    """)
 }
 
-test "circuits that take turns share a feed" with scenarios {
+test "circuits that take turns share a feed" {
   show = """
     limit 60
     feed red 70
@@ -191,21 +203,17 @@ test "circuits that take turns share a feed" with scenarios {
     frame a
     frame b
     """
-  expected = """
+  expect run_on(show, "power") == printed("""
     Connected 200 W
     Peak 100 W
     Average 100 W
     Feed red: 60 of 70 W: gate:1 gate:3
     Feed blue: 40 of 70 W: gate:2 gate:4
 
-    """
-  with_tool(() => {
-    write_file("in", show)
-    expect run_command("power in") == CommandResult { stdout: expected }
-  })
+    """)
 }
 
-test "a tied drum stays on its feed, and a feed may carry nothing" with scenarios {
+test "a tied drum stays on its feed, and a feed may carry nothing" {
   show = """
     limit 100
     feed mains 200
@@ -227,7 +235,7 @@ test "a tied drum stays on its feed, and a feed may carry nothing" with scenario
     frame a
     frame b
     """
-  expected = """
+  expect run_on(show, "power") == printed("""
     Connected 230 W
     Peak 200 W
     Average 111.667 W
@@ -235,14 +243,10 @@ test "a tied drum stays on its feed, and a feed may carry nothing" with scenario
     Feed generator: 60 of 100 W: gate:3 side:1 side:2
     Feed tiny: 0 of 5 W: none
 
-    """
-  with_tool(() => {
-    write_file("in", show)
-    expect run_command("power in") == CommandResult { stdout: expected }
-  })
+    """)
 }
 
-test "a feed may reach its rating, and past that every command exits with 1" with scenarios {
+test "a feed may reach its rating, and past that every command exits with 1" {
   show = """
     limit 100
     feed red 119.999
@@ -268,17 +272,12 @@ test "a feed may reach its rating, and past that every command exits with 1" wit
     "frames -o out",
   )
   message = "feed red would peak at 120 W, over its 119.999 W, in the best sharing found"
-  with_tool(() => {
-    write_file("in", show)
-    expect run_command("{command} in")
-      == CommandResult { exit_code: 1, stderr: "lightdrum: in: {message}\n" }
-    expect read_file_bytes("out") is none and read_file_bytes("out/frame-0001.gif") is none
-    write_file("in", show.replace("119.999", "120"))
-    expect run_command("power in").stdout.ends_with("Feed red: 120 of 120 W: gate:1 side:1\n")
-  })
+  expect_refusal(show, command, message)
+  expect run_on(show.replace("119.999", "120"), "power").stdout
+    .ends_with("Feed red: 120 of 120 W: gate:1 side:1\n")
 }
 
-test "a few circuits fit where placing the heaviest first wouldn't" with scenarios {
+test "a few circuits fit where placing the heaviest first wouldn't" {
   show = """
     limit 30
     feed red 60
@@ -291,18 +290,14 @@ test "a few circuits fit where placing the heaviest first wouldn't" with scenari
     bulbs a small 20,0 30,0 40,0
     frame a
     """
-  expected = """
+  expect run_on(show, "power") == printed("""
     Connected 120 W
     Peak 120 W
     Average 120 W
     Feed red: 60 of 60 W: gate:1 gate:2
     Feed blue: 60 of 60 W: gate:3 gate:4 gate:5
 
-    """
-  with_tool(() => {
-    write_file("in", show)
-    expect run_command("power in") == CommandResult { stdout: expected }
-  })
+    """)
 }
 
 const fed_and_direct = """
@@ -320,8 +315,8 @@ const fed_and_direct = """
   frame b rim
   """
 
-test "with feeds, plan has a column for them" with scenarios {
-  expected = """
+test "with feeds, plan has a column for them" {
+  expect run_on(fed_and_direct, "plan") == printed("""
     Motor at 1440 rpm, at most 100 W a circuit
 
     Drum      gate
@@ -338,14 +333,10 @@ test "with feeds, plan has a column for them" with scenarios {
     gate:3       1     10  red     .#
     gate:4       1     10  red     ..
 
-    """
-  with_tool(() => {
-    write_file("in", fed_and_direct)
-    expect run_command("plan in") == CommandResult { stdout: expected }
-  })
+    """)
 }
 
-test "with feeds, the wiring list ends each row with one" with scenarios {
+test "with feeds, the wiring list ends each row with one" {
   expected = """
     \u{feff}circuit,circuit_watts,panel,part,bulb,x_mm,y_mm,lamp,watts,feed
     gate:1,20,sun,a,1,0.0,0.0,gold,10,red
@@ -357,13 +348,10 @@ test "with feeds, the wiring list ends each row with one" with scenarios {
     gate:4,10,sun,spare,1,60.0,0.0,gold,10,red
 
     """
-  with_tool(() => {
-    write_file("in", fed_and_direct)
-    expect run_command("wiring in") == CommandResult { stdout: expected.replace("\n", "\r\n") }
-  })
+  expect run_on(fed_and_direct, "wiring") == printed(expected.replace("\n", "\r\n"))
 }
 
-test "a drum with no tracks still has gears, a least size and a say in a film" with scenarios {
+test "a drum with no tracks still has gears, a least size and a say in a film" {
   show = """
     limit 10
     motor 60
@@ -378,8 +366,7 @@ test "a drum with no tracks still has gears, a least size and a say in a film" w
     frame eye
     frame
     """
-  with_tool(() => {
-    write_file("in", show)
+  with_design(show, () => {
     expect run_command("plan in").stdout.contains("""
       Size      2 mm across, 0 mm of tracks
       Turn      1 step of 3000 ms
@@ -388,12 +375,13 @@ test "a drum with no tracks still has gears, a least size and a say in a film" w
     expect run_command("frames in -o stills --width 64 --rate 1") == CommandResult {}
     expect read_file_bytes("stills/frame-0003.gif") is not none
     expect read_file_bytes("stills/frame-0004.gif") is none
-    write_file("in", show.replace("diameter=2", "diameter=1"))
-    expect run_command("plan in").stderr.ends_with("a diameter of at least 2 mm\n")
   })
+
+  too_small = show.replace("diameter=2", "diameter=1")
+  expect run_on(too_small, "plan").stderr.ends_with("a diameter of at least 2 mm\n")
 }
 
-test "a panel's circuits go on its feed, and its drum's others are shared" with scenarios {
+test "a panel's circuits go on its feed, and its drum's others are shared" {
   show = """
     limit 100
     feed mains 200
@@ -409,21 +397,17 @@ test "a panel's circuits go on its feed, and its drum's others are shared" with 
     line face gold 8 0,50 70,50
     frame face
     """
-  expected = """
+  expect run_on(show, "power") == printed("""
     Connected 130 W
     Peak 110 W
     Average 105 W
     Feed mains: 30 of 200 W: gate:1 gate:2
     Feed generator: 80 of 100 W: gate:3
 
-    """
-  with_tool(() => {
-    write_file("in", show)
-    expect run_command("power in") == CommandResult { stdout: expected }
-  })
+    """)
 }
 
-test "another panel's bulbs come along on a tied circuit" with scenarios {
+test "another panel's bulbs come along on a tied circuit" {
   show = """
     limit 100
     feed mains 200
@@ -447,14 +431,10 @@ test "another panel's bulbs come along on a tied circuit" with scenarios {
     gate:2,10,arch,a,1,20.0,0.0,gold,10,mains
 
     """
-  with_tool(() => {
-    write_file("in", show)
-    expect run_command("wiring in") == CommandResult { stdout: expected.replace("\n", "\r\n") }
-  })
+  expect run_on(show, "wiring") == printed(expected.replace("\n", "\r\n"))
 }
 
-test "a panel ties its circuits, whether they have a track, are direct or are never lit"
-    with scenarios {
+test "a panel ties its circuits, whether they have a track, are direct or are never lit" {
   show = """
     limit 100
     feed red 100
@@ -472,7 +452,7 @@ test "a panel ties its circuits, whether they have a track, are direct or are ne
     frame
     frame b
     """
-  expected = """
+  expect run_on(show, "plan") == printed("""
     Motor at 1440 rpm, at most 100 W a circuit
 
     Drum      gate
@@ -490,14 +470,10 @@ test "a panel ties its circuits, whether they have a track, are direct or are ne
     gate:3       1     10  yellow  ..
     gate:4       1     10  red     .#
 
-    """
-  with_tool(() => {
-    write_file("in", show)
-    expect run_command("plan in") == CommandResult { stdout: expected }
-  })
+    """)
 }
 
-test "a panel ties only those circuits of a group that have its bulbs" with scenarios {
+test "a panel ties only those circuits of a group that have its bulbs" {
   show = """
     limit 50
     feed mains 500
@@ -511,21 +487,17 @@ test "a panel ties only those circuits of a group that have its bulbs" with scen
     line face gold 2 0,50 10,50
     frame face
     """
-  expected = """
+  expect run_on(show, "power") == printed("""
     Connected 100 W
     Peak 100 W
     Average 100 W
     Feed mains: 50 of 500 W: gate:1
     Feed generator: 50 of 50 W: gate:2
 
-    """
-  with_tool(() => {
-    write_file("in", show)
-    expect run_command("power in") == CommandResult { stdout: expected }
-  })
+    """)
 }
 
-test "panels that overload their feed are refused" with scenarios {
+test "panels that overload their feed are refused" {
   show = """
     limit 100
     feed mains 1000
@@ -542,15 +514,11 @@ test "panels that overload their feed are refused" with scenarios {
     frame
     frame a
     """
-  message = "feed generator would peak at 120 W, over its 100 W, in the best sharing found"
-  with_tool(() => {
-    write_file("in", show)
-    expect run_command("strips in")
-      == CommandResult { exit_code: 1, stderr: "lightdrum: in: {message}\n" }
-  })
+  expect run_on(show, "strips")
+    == refused("feed generator would peak at 120 W, over its 100 W, in the best sharing found")
 }
 
-test "a panel's circuits don't count toward the twelve free ones" with scenarios {
+test "a panel's circuits don't count toward the twelve free ones" {
   show = """
     limit 30
     feed red 60
@@ -568,7 +536,7 @@ test "a panel's circuits don't count toward the twelve free ones" with scenarios
     line a big 10 0,50 90,50
     frame a
     """
-  expected = """
+  expect run_on(show, "power") == printed("""
     Connected 420 W
     Peak 420 W
     Average 420 W
@@ -576,14 +544,10 @@ test "a panel's circuits don't count toward the twelve free ones" with scenarios
     Feed blue: 60 of 60 W: gate:3 gate:4 gate:5
     Feed generator: 300 of 300 W: side:1 side:2 side:3 side:4 side:5 side:6 side:7 side:8 side:9 side:10
 
-    """
-  with_tool(() => {
-    write_file("in", show)
-    expect run_command("power in") == CommandResult { stdout: expected }
-  })
+    """)
 }
 
-test "a panel's feed has to be declared above it" with scenarios {
+test "a panel's feed has to be declared above it" {
   show = """
     limit 100
     feed mains 200
@@ -594,15 +558,10 @@ test "a panel's feed has to be declared above it" with scenarios {
     frame face
     feed generator 100
     """
-  message = "no feed named generator comes before this"
-  with_tool(() => {
-    write_file("in", show)
-    expect run_command("plan in")
-      == CommandResult { exit_code: 1, stderr: "lightdrum: in:5: {message}\n" }
-  })
+  expect run_on(show, "plan") == refused("no feed named generator comes before this", line: 5)
 }
 
-test "a circuit that's tied to two feeds exits with 1, and nothing is written" with scenarios {
+test "a circuit that's tied to two feeds exits with 1, and nothing is written" {
   show = """
     limit 100
     feed mains 200
@@ -620,15 +579,10 @@ test "a circuit that's tied to two feeds exits with 1, and nothing is written" w
     each("plan", "power", "wiring -o out", "strips -o out", "preview -o out", "frames -o out")
   message =
     "circuit gate:1 is tied to feed mains by panel arch, and to feed generator by panel durga"
-  with_tool(() => {
-    write_file("in", show)
-    expect run_command("{command} in")
-      == CommandResult { exit_code: 1, stderr: "lightdrum: in: {message}\n" }
-    expect read_file_bytes("out") is none and read_file_bytes("out/frame-0001.gif") is none
-  })
+  expect_refusal(show, command, message)
 }
 
-test "a full generator leaves the phases even" with scenarios {
+test "a full generator leaves the phases even" {
   show = """
     limit 100
     feed red 1000
@@ -644,7 +598,7 @@ test "a full generator leaves the phases even" with scenarios {
     bulbs face big 0,100
     frame face
     """
-  expected = """
+  expect run_on(show, "power") == printed("""
     Connected 1100 W
     Peak 1100 W
     Average 1100 W
@@ -652,14 +606,10 @@ test "a full generator leaves the phases even" with scenarios {
     Feed yellow: 500 of 1000 W: gate:6 gate:7 gate:8 gate:9 gate:10
     Feed generator: 100 of 100 W: side:1
 
-    """
-  with_tool(() => {
-    write_file("in", show)
-    expect run_command("power in") == CommandResult { stdout: expected }
-  })
+    """)
 }
 
-test "three phases and a generator carry a show that fits them" with scenarios {
+test "three phases and a generator carry a show that fits them" {
   show = """
     limit 250
     feed red 300
@@ -679,7 +629,7 @@ test "three phases and a generator carry a show that fits them" with scenarios {
     bulbs a small 0,100
     frame a
     """
-  expected = """
+  expect run_on(show, "power") == printed("""
     Connected 875 W
     Peak 875 W
     Average 875 W
@@ -688,14 +638,10 @@ test "three phases and a generator carry a show that fits them" with scenarios {
     Feed blue: 250 of 250 W: gate:2
     Feed generator: 75 of 100 W: side:1
 
-    """
-  with_tool(() => {
-    write_file("in", show)
-    expect run_command("power in") == CommandResult { stdout: expected }
-  })
+    """)
 }
 
-test "twelve free circuits can fill three phases exactly" with scenarios {
+test "twelve free circuits can fill three phases exactly" {
   show = """
     limit 300
     feed red 900
@@ -732,7 +678,7 @@ test "twelve free circuits can fill three phases exactly" with scenarios {
     bulbs face w80 0,100
     frame face
     """
-  expected = """
+  expect run_on(show, "power") == printed("""
     Connected 2780 W
     Peak 2780 W
     Average 2780 W
@@ -741,14 +687,10 @@ test "twelve free circuits can fill three phases exactly" with scenarios {
     Feed blue: 900 of 900 W: gate:3 gate:6 gate:7 gate:8
     Feed generator: 80 of 100 W: side:1
 
-    """
-  with_tool(() => {
-    write_file("in", show)
-    expect run_command("power in") == CommandResult { stdout: expected }
-  })
+    """)
 }
 
-test "three phases beside a full generator are even, with circuits that take turns" with scenarios {
+test "three phases beside a full generator are even, with circuits that take turns" {
   show = """
     limit 60
     feed red 100
@@ -773,7 +715,7 @@ test "three phases beside a full generator are even, with circuits that take tur
     line face gold 6 0,600 500,600
     frame face
     """
-  expected = """
+  expect run_on(show, "power") == printed("""
     Connected 240 W
     Peak 240 W
     Average 145 W
@@ -782,14 +724,10 @@ test "three phases beside a full generator are even, with circuits that take tur
     Feed blue: 60 of 100 W: gate:4 gate:5 gate:6
     Feed generator: 60 of 60 W: side:1
 
-    """
-  with_tool(() => {
-    write_file("in", show)
-    expect run_command("power in") == CommandResult { stdout: expected }
-  })
+    """)
 }
 
-test "bulbs below a panel's last frame exit with 1, at the first line of them" with scenarios {
+test "bulbs below a panel's last frame exit with 1, at the first line of them" {
   show = """
     limit 100
     lamp gold watts=1
@@ -803,15 +741,10 @@ test "bulbs below a panel's last frame exit with 1, at the first line of them" w
     bulbs bud gold 0,200
     frame bud
     """
-  message = "no frame comes after these bulbs"
-  with_tool(() => {
-    write_file("in", show)
-    expect run_command("plan in")
-      == CommandResult { exit_code: 1, stderr: "lightdrum: in:7: {message}\n" }
-  })
+  expect run_on(show, "plan") == refused("no frame comes after these bulbs", line: 7)
 }
 
-test "bulbs between two frames are lit only by the frames below them" with scenarios {
+test "bulbs between two frames are lit only by the frames below them" {
   show = """
     limit 100
     lamp gold watts=1
@@ -823,35 +756,22 @@ test "bulbs between two frames are lit only by the frames below them" with scena
     bulbs spare gold 50,100
     frame rim
     """
-  expected = """
+  expect run_on(show, "power") == printed("""
     Connected 7 W
     Peak 6 W
     Average 4.5 W
 
-    """
-  with_tool(() => {
-    write_file("in", show)
-    expect run_command("power in") == CommandResult { stdout: expected }
-  })
+    """)
 }
 
-test "a lone carriage return ends a comment, and its line" with scenarios {
+test "a lone carriage return ends a comment, and its line" {
   show = "limit 100\r\nlamp gold watts=10\rlamp big watts=30\ndrum gate\npanel arch drum=gate\n"
     + "bulbs b gold 0,0\nbulbs b big 100,0\nframe b:1 # one\rframe b:2\n"
-  with_tool(() => {
-    write_file("in", show)
-    expect run_command("power in")
-      == CommandResult { stdout: "Connected 40 W\nPeak 30 W\nAverage 20 W\n" }
-  })
+  expect run_on(show, "power") == printed("Connected 40 W\nPeak 30 W\nAverage 20 W\n")
 }
 
-test "each kind of line ending counts as one line in a message" with scenarios {
+test "each kind of line ending counts as one line in a message" {
   show = "limit 100\r\nlamp gold watts=1\r\rdrum gate # the only one\rpanel arch drum=gate\n"
     + "bulbs rim gold 0,0\rframe rim\r\nbulbs star gold 50,100\r"
-  message = "no frame comes after these bulbs"
-  with_tool(() => {
-    write_file("in", show)
-    expect run_command("wiring in")
-      == CommandResult { exit_code: 1, stderr: "lightdrum: in:8: {message}\n" }
-  })
+  expect run_on(show, "wiring") == refused("no frame comes after these bulbs", line: 8)
 }
