@@ -1,14 +1,14 @@
 import random
-import ./loads
+import ./load_helpers { plain_peak, random_load }
 
 test "a meter agrees with adding up every step, as circuits come and go" (seed: u64) {
   var rng = random.new(seed), meter = Meter(7), carried = List<Load>()
   for _ in 0..30 {
-    joining = if rng.below(4) == 0 { no_load } else { loads.random_load(edit rng) }
+    joining = if rng.below(4) == 0 { no_load } else { random_load(edit rng) }
     at = rng.below(2 * carried.size + 1)
     leaving = if at < carried.size { carried.remove(at) } else { no_load }
     carried.push(joining)
-    expected = Fullness { peak: loads.plain_peak(carried), rating: 7 }
+    expected = Fullness { peak: plain_peak(carried), rating: 7 }
     expect meter.after(leaving, joining) == expected
     meter.remove(leaving)
     meter.add(joining)

@@ -1,6 +1,6 @@
 import bitset { BitSet }
 import random
-import ./loads
+import ./load_helpers { plain_peak, random_load }
 
 // Tied circuits come on top of the free ones. The last drum may be tied as a whole, and any drum
 // may have some of its circuits tied, each to a feed of its own.
@@ -10,7 +10,7 @@ fn random_problem(edit rng: random.Rng, feed_count: Size, free_count: Size) -> P
   tied_in_four = rng.below(3)
   var drawn = List<Load>(), ties = List<Size?>()
   while ties.count(tie => tie is none) < free_count {
-    load = loads.random_load(edit rng)
+    load = random_load(edit rng)
     own: Size? = if rng.below(4) < tied_in_four { rng.below(feed_count) } else { none }
     ties.push(by_drum[load.drum] else own)
     drawn.push(load)
@@ -26,7 +26,7 @@ fn Problem.plain_fullness(self, feeds: [Int], feed: Int) -> Int {
     if feeds[circuit] == feed { carried.push(load) }
   }
 
-  6 * loads.plain_peak(carried) / @ratings[feed]
+  6 * plain_peak(carried) / @ratings[feed]
 }
 
 // The better of two sharings has the lesser list.
@@ -91,7 +91,7 @@ test "a few circuits get the best sharing, and the earliest feeds among equals" 
   expect problem.share().map(feed => Int(feed)) == problem.plain_best([])
 }
 
-test "so do twelve free circuits, however many are tied" {
+test "twelve free circuits get the best sharing, however many others are tied" {
   var rng = random.new(u64(each(0..10)))
   problem = random_problem(edit rng, 2, 12)
   expect problem.share().map(feed => Int(feed)) == problem.plain_best([])
@@ -104,11 +104,11 @@ test "equal phases get equal numbers of like circuits, whatever the generator ca
   generator = rng.below(phase_count + 1)
   var ratings = List.filled(phase_count, Milliwatts(1000))
   ratings.insert(generator, 1 + rng.below(20))
-  like = Load { ..loads.random_load(edit rng), timing: BitSet.of_words([1]) }
+  like = Load { ..random_load(edit rng), timing: BitSet.of_words([1]) }
   problem = Problem {
     ratings,
     ties: List.filled(free_count, none) + [generator],
-    loads: List.filled(free_count, like) + [loads.random_load(edit rng)],
+    loads: List.filled(free_count, like) + [random_load(edit rng)],
   }
 
   feeds = problem.share()

@@ -1,4 +1,5 @@
-// Random circuits on three drums of five steps, and their peak by the ticket's own words.
+// Helpers for the tests of the meter and the sharing: random circuits on three drums of five steps,
+// and a plain model of their peak.
 import bitset { BitSet }
 import random
 import ./meter { Load }
@@ -9,6 +10,7 @@ pub fn random_load(edit rng: random.Rng) -> Load {
   Load { drum: rng.below(3), milliwatts: 1 + rng.below(6), timing }
 }
 
+// Drums drift apart, so the peak is the sum of each drum's busiest step.
 pub fn plain_peak(loads: [Load]) -> Int {
   var draws = [[0; 5]; 3]
   for load in loads {
