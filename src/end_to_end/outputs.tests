@@ -1,6 +1,6 @@
 // What the plan, the wiring list, the templates and the film show.
 import server/scenarios { CommandResult, read_file, read_file_bytes, run_command }
-import ../main { printed, run_on, sample, with_design }
+import ../main { printed, refused, run_on, sample, with_design }
 
 with scenarios
 
@@ -26,6 +26,53 @@ test "plan describes each drum" {
     """)
 }
 
+test "a turn is as long as its panels need to end together, if the drum is wide enough" {
+  show = """
+    limit 10
+    motor 60
+    lamp gold watts=3
+    drum gate frame=500 diameter=16
+    panel wink drum=gate
+    bulbs eye gold 0,0 10,0
+    frame eye:1
+    frame eye:2
+    panel wave drum=gate
+    bulbs row gold 0,50 10,50
+    frame row
+    frame
+    frame row:2
+    frame
+    panel star drum=gate
+    bulbs dot gold 0,100
+    frame dot
+    frame
+    frame
+    """
+  expect run_on(show, "plan") == printed("""
+    Motor at 60 rpm, at most 10 W a circuit
+
+    Drum      gate
+    Size      16 mm across, 60 mm of tracks
+    Turn      12 steps of 500 ms
+    Gears     12 teeth drive 72
+    Panel     wink: 2 frames, 6 times a turn
+    Panel     wave: 4 frames, 3 times a turn
+    Panel     star: 3 frames, 4 times a turn
+    Bulbs     5, with 4 timings
+    Circuits  4, the fewest possible
+
+    Circuit  Bulbs  Watts  Steps with power
+    gate:1       2      6  #.#.#.#.#.#.
+    gate:2       1      3  .#.#.#.#.#.#
+    gate:3       1      3  #...#...#...
+    gate:4       1      3  #..#..#..#..
+
+    """)
+  expect run_on(show.replace("diameter=16", "diameter=15"), "plan") == refused(
+    "drum gate needs 12 steps for its panels to end together, and so a diameter of at least 16 mm"
+  )
+}
+
 test "the wiring list has each bulb under its circuit" {
   with_design(sample, () => {
     expect run_command("wiring in -o list") == CommandResult {}
@@ -42,8 +89,80 @@ test "the wiring list has each bulb under its circuit" {
   })
 }
 
+test "the wiring list takes names in any script, and quotes one that has a comma" {
+  show = """
+    limit 10
+    lamp four watts=4
+    lamp three watts=3
+    drum gate
+    panel পদ্ম drum=gate at=100,100
+    line stem,leaf four 2 0,-50 0,-20
+    arc ring three 4 0,0 10 0 360
+    frame stem,leaf ring
+    frame
+    """
+  expected = """
+    \u{feff}circuit,circuit_watts,panel,part,bulb,x_mm,y_mm,lamp,watts
+    gate:1,10,পদ্ম,"stem,leaf",1,100.0,50.0,four,4
+    gate:1,10,পদ্ম,ring,1,110.0,100.0,three,3
+    gate:1,10,পদ্ম,ring,2,100.0,110.0,three,3
+    gate:2,10,পদ্ম,"stem,leaf",2,100.0,80.0,four,4
+    gate:2,10,পদ্ম,ring,3,90.0,100.0,three,3
+    gate:2,10,পদ্ম,ring,4,100.0,90.0,three,3
+
+    """
+  expect run_on(show, "wiring") == printed(expected.replace("\n", "\r\n"))
+}
+
 test "strips draws a piece of copper for each run of lit steps" {
   expect run_on(sample, "strips").stdout.count("class='copper'") == 11
+}
+
+test "strips draws a whole sheet, which widens for a label that names a feed" {
+  show = """
+    limit 5
+    lamp gold watts=5
+    drum gate diameter=60 brush=4 pitch=10
+    panel wink drum=gate
+    bulbs eye gold 0,0
+    frame eye
+    frame
+    frame eye
+    """
+  sheet = """
+    <svg xmlns="http://www.w3.org/2000/svg" width="268.50mm" height="70.00mm" viewBox="0 0 268.50 70.00">
+    <style>
+      text \{ font-family: sans-serif; font-size: 3.5px }
+      .heading \{ font-size: 5px; font-weight: bold }
+      .step, .length \{ font-size: 2.5px; text-anchor: middle }
+      .copper \{ fill: #f0b080; stroke: #803808; stroke-width: 0.15 }
+      .edge \{ fill: none; stroke: black; stroke-width: 0.3 }
+      .guide \{ stroke: #a0a0a0; stroke-width: 0.15 }
+    </style>
+    <rect width='100%' height='100%' fill='white'/>
+    <rect class='edge' x='10.00' y='10.00' width='100.00' height='3.00'/>
+    <text class='note' x='113.00' y='13.00'>Print at full size: this bar is 100 mm.</text>
+    <text class='note' x='10.00' y='20.00'>Wrap each outline round its drum, so that its left and right edges meet.</text>
+    <text class='note' x='10.00' y='25.00'>The brushes must meet the steps in order. Copper that reaches both edges is one strip.</text>
+    <text class='heading' x='10.00' y='42.00'>gate: 60 mm drum, 4 mm brushes</text>
+    <line class='guide' x1='10.00' y1='50.00' x2='10.00' y2='60.00'/>
+    <text class='step' x='41.42' y='48.50'>1</text>
+    <line class='guide' x1='72.83' y1='50.00' x2='72.83' y2='60.00'/>
+    <text class='step' x='104.25' y='48.50'>2</text>
+    <line class='guide' x1='135.66' y1='50.00' x2='135.66' y2='60.00'/>
+    <text class='step' x='167.08' y='48.50'>3</text>
+    <rect class='edge' x='10.00' y='50.00' width='188.50' height='10.00'/>
+    <text class='track' x='201.50' y='56.20'>gate:1 (5 W)</text>
+    <rect class='copper' x='10.00' y='52.00' width='60.83' height='6.00'/>
+    <text class='length' x='40.42' y='55.90'>60.8</text>
+    <rect class='copper' x='137.66' y='52.00' width='60.83' height='6.00'/>
+    <text class='length' x='168.08' y='55.90'>60.8</text>
+    </svg>
+
+    """
+  expect run_on(show, "strips") == printed(sheet)
+  expect run_on("feed generator 5\n{show}", "strips")
+    == printed(sheet.replace("268.50", "303.50").replace("(5 W)", "(5 W, generator)"))
 }
 
 const fed_and_direct = """

@@ -197,3 +197,24 @@ test "three phases beside a full generator are even, with circuits that take tur
 
     """)
 }
+
+test "thirteen like circuits are too many to search, and go to each feed in turn" {
+  show = """
+    limit 100
+    feed red 700
+    feed blue 700
+    lamp big watts=100
+    drum gate
+    panel arch drum=gate
+    line rim big 13 0,0 1200,0
+    frame rim
+    """
+  expect run_on(show, "power") == printed("""
+    Connected 1300 W
+    Peak 1300 W
+    Average 1300 W
+    Feed red: 700 of 700 W: gate:1 gate:3 gate:5 gate:7 gate:9 gate:11 gate:13
+    Feed blue: 600 of 700 W: gate:2 gate:4 gate:6 gate:8 gate:10 gate:12
+
+    """)
+}

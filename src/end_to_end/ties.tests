@@ -1,6 +1,6 @@
 // Circuits that a drum or a panel ties to a feed.
 import server/scenarios
-import ../main { expect_refusal, printed, run_on }
+import ../main { expect_refusal, printed, refused, run_on }
 
 with scenarios
 
@@ -201,4 +201,24 @@ test "a circuit that's tied to two feeds exits with 1, and nothing is written" {
   message =
     "circuit gate:1 is tied to feed mains by panel arch, and to feed generator by panel durga"
   expect_refusal(show, command, message)
+}
+
+test "a panel can't tie a circuit to another feed than its drum's" {
+  show = """
+    limit 100
+    feed mains 200
+    feed generator 100
+    lamp gold watts=10
+    drum gate feed=mains
+    panel arch drum=gate
+    bulbs rim gold 0,0
+    frame rim
+    frame
+    panel durga drum=gate feed=generator
+    bulbs face gold 0,50
+    frame face
+    """
+  expect run_on(show, "plan") == refused(
+    "circuit gate:2 is tied to feed mains by drum gate, and to feed generator by panel durga"
+  )
 }
