@@ -4,7 +4,7 @@ import ./load_helpers { plain_peak, random_load }
 
 // Tied circuits come on top of the free ones. The last drum may be tied as a whole, and any drum
 // may have some of its circuits tied, each to a feed of its own.
-fn random_problem(edit rng: random.Rng, feed_count: Size, free_count: Size) -> Problem {
+pub fn random_problem(edit rng: random.Rng, feed_count: Size, free_count: Size) -> Problem {
   ratings = List.filled_by(feed_count, _ => Milliwatts(1 + rng.below(3)))
   by_drum: List<Size?> = [none, none, if rng.below(2) == 0 { none } else { rng.below(feed_count) }]
   tied_in_four = rng.below(3)
@@ -36,14 +36,14 @@ fn Problem.fullest_first(self, feeds: [Int]) -> List<Int> {
 
 fn Problem.greatest_fullness(self, feeds: [Int]) -> Int { @fullest_first(feeds)[0] }
 
-fn Problem.plain_heaviest_first(self) -> List<Int> {
-  var feeds = @ties.map(tie => Int(tie else -1))
+pub fn plain_heaviest_first(problem: Problem) -> List<Int> {
+  var feeds = problem.ties.map(tie => Int(tie else -1))
   for weight in reverse 1..7 {
-    for circuit, load in @loads {
+    for circuit, load in problem.loads {
       if load.milliwatts != weight or feeds[circuit] != -1 { continue }
-      tried = List.filled_by(@ratings.size, feed => {
+      tried = List.filled_by(problem.ratings.size, feed => {
         feeds[circuit] = feed
-        @plain_fullness(feeds, feed)
+        problem.plain_fullness(feeds, feed)
       })
 
       feeds[circuit] = tried.find_min_by(fullness => fullness) else panic("no feed")
@@ -64,16 +64,7 @@ test "a sharing keeps the ties, and is no worse than placing the heaviest first"
   }
 
   expect problem.greatest_fullness(feeds)
-    <= problem.greatest_fullness(problem.plain_heaviest_first())
-}
-
-test "placing the heaviest first breaks ties toward the earlier circuit and feed" (seed: u64) {
-  var rng = random.new(seed)
-  drawn = random_problem(edit rng, 4, 20)
-  problem = Problem { ..drawn, ties: List.filled(drawn.loads.size, none) }
-  var board = Board(problem)
-  board.place_heaviest_first(problem.loads, List.filled_by(problem.loads.size, at => Size(at)))
-  expect board.feeds.map(feed => Int(feed)) == problem.plain_heaviest_first()
+    <= problem.greatest_fullness(plain_heaviest_first(problem))
 }
 
 // Tries each feed in turn for the next circuit, and keeps the first of the best.

@@ -56,7 +56,8 @@ pub fn share(show: Design, mechanisms: [Mechanism]) -> List<List<Size>> {
     loads: loads_of(show, mechanisms),
   }
 
-  for circuit, feed in problem.share() { by_drum[problem.loads[circuit].drum].push(feed) }
+  drums = problem.loads.map(load => load.drum)
+  for circuit, feed in problem.share() { by_drum[drums[circuit]].push(feed) }
   by_drum
 }
 
