@@ -64,6 +64,9 @@ pub data Bulb { position: Point, lamp: Size, panel: Size, part: Size }
 // In millimeters, with y upward.
 pub data Point { x: F64, y: F64 }
 
+// Why a design that was read without a mistake still can't be built.
+pub data Unbuildable { message: Text }
+
 pub fn watts_text(milliwatts: Int) -> Text {
   Watts.units(milliwatts).text().without_trailing_zeros()
 }

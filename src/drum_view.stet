@@ -1,7 +1,8 @@
 // Draws the turning drums side by side, as seen from the front, with their brushes across the
 // middle.
 import math { tau }
-import ./plan { Mechanism, Plan }
+import ./mechanism { Mechanism }
+import ./plan { Plan }
 import ./simulation
 import ./strips
 

@@ -1,11 +1,12 @@
 // Works out everything that has to be built for a design.
 import ./audit
-import ./design { Design, Drum, watts_text }
-import ./gears { Train }
-import ./strips { Strip }
+import ./design { Design, Drum, Unbuildable, watts_text }
+import ./gears
+import ./mechanism { Mechanism }
+import ./strips
 import ./supply
 import ./turn
-import ./wiring { Circuit, Wiring }
+import ./wiring
 
 const ms_per_minute = 60_000
 
@@ -16,11 +17,6 @@ pub type Plan { pub readonly show: Design, pub readonly mechanisms: List<Mechani
   claim every at, drum in @show.drums { supply.is_fed(@show, drum, @mechanisms[at]) }
   claim every at, drum in @show.drums { supply.panels_stay_lit(@show, drum, @mechanisms[at]) }
   claim supply.is_within_ratings(@show, @mechanisms)
-
-// `feeds` has the index of each circuit's feed, or is empty if the design has none.
-pub data Mechanism { steps: Size, train: Train, wiring: Wiring, feeds: List<Size> = [] }
-
-pub data Unbuildable { message: Text }
 
 spec fn is_right(show: Design, drum: Drum, mechanism: Mechanism) -> Bool {
   audit.keeps_the_rules(show, drum, mechanism.steps, mechanism.wiring.circuits)
@@ -78,43 +74,6 @@ fn steps_that_fit(drum: Drum) -> Size {
   steps
 }
 
-// How long a step lasts with the gears that were chosen.
-pub fn Mechanism.step_seconds(self, show: Design) -> F64 {
-  60.0 / F64(show.motor) * @train.ratio() / F64(@steps)
-}
-
-// Whether a circuit is wired straight to the supply.
-pub fn is_direct(drum: Drum, steps: Size, circuit: Circuit) -> Bool {
-  // Leaving out the track never lights a bulb that the artist drew dark.
-  claim if result and audit.is_powered_as_drawn(drum, steps, circuit) {
-    every bulb in circuit.bulbs {
-      every step in 0..steps { audit.drawing(drum, bulb, step) == true }
-    }
-  }
-
-  claim if steps > 0 and strips.are_spaced(circuit.strips, steps) {
-    result
-      == (drum.steady is :direct and every step in 0..steps { audit.covers(circuit.strips, step) })
-  }
-
-  proof strips.full_ring(circuit.strips, steps)
-  drum.steady is :direct and circuit.strips == [Strip { start: 0, end: steps }]
-}
-
-// The index of the circuit on each of the drum's tracks.
-pub fn Mechanism.tracks(self, drum: Drum) -> List<Size> {
-  claim every at, circuit in @wiring.circuits {
-    result.has(at) == not is_direct(drum, @steps, circuit)
-  }
-
-  var tracks = List<Size>()
-  for at, circuit in @wiring.circuits {
-    if not is_direct(drum, @steps, circuit) { tracks.push(at) }
-  }
-
-  tracks
-}
-
 // The indexes of the drums that the template and the film show.
 pub fn Plan.drums_with_tracks(self) -> List<Size> {
   var found = List<Size>()
@@ -124,11 +83,3 @@ pub fn Plan.drums_with_tracks(self) -> List<Size> {
 
   found
 }
-
-// The name of a circuit's feed, or none if the design has no feeds.
-pub fn Mechanism.feed_name(self, show: Design, index: Int) -> Text? {
-  if show.feeds.is_empty() { none } else { show.feeds[@feeds[index]].name }
-}
-
-// The label that the plan, the wiring list and the template all use.
-pub fn circuit_name(drum: Drum, index: Int) -> Text { "{drum.name}:{index + 1}" }

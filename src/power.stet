@@ -4,7 +4,7 @@
 // into the design's feeds, or none for the whole show.
 import ./audit
 import ./design { Design, Drum }
-import ./plan { Mechanism }
+import ./mechanism { Mechanism }
 
 type Busiest { step: Int, load: Int }
 

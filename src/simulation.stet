@@ -6,7 +6,7 @@
 // and on 0 otherwise. That has an exact solution, so any moment can be worked out by itself, and no
 // error builds up. The drums are taken to have been running for a long time before time 0.
 import ./design { Design, Drum, Lamp }
-import ./plan { Mechanism }
+import ./mechanism { Mechanism }
 import ./strips { Strip }
 
 // All the bulbs of one lamp on one circuit glow alike. The rates are per step of the drum.

@@ -2,7 +2,8 @@
 import unicode
 import ./audit
 import ./design { Design, Drum, watts_text }
-import ./plan { Mechanism, Plan }
+import ./mechanism { Mechanism, circuit_name, is_direct }
+import ./plan { Plan }
 import ./power
 import ./strips { Strip }
 
@@ -51,13 +52,13 @@ fn circuit_table(show: Design, drum: Drum, mechanism: Mechanism) -> Text {
   rows[0].push("Steps with power")
   for index, circuit in mechanism.wiring.circuits {
     var row: List<Text> = [
-      plan.circuit_name(drum, index),
+      circuit_name(drum, index),
       "{circuit.bulbs.size}",
       watts_text(audit.load_of(show, drum, circuit)),
     ]
     if mechanism.feed_name(show, index) is some(feed) { row.push(feed) }
-    is_direct = plan.is_direct(drum, mechanism.steps, circuit)
-    row.push(if is_direct { "direct" } else { timing_chart(circuit.strips, mechanism.steps) })
+    has_track = not is_direct(drum, mechanism.steps, circuit)
+    row.push(if has_track { timing_chart(circuit.strips, mechanism.steps) } else { "direct" })
     rows.push(row)
   }
 
@@ -87,9 +88,7 @@ pub fn describe_power(made: Plan) -> Text {
 fn circuits_by_feed(made: Plan) -> List<List<Text>> {
   var names = List.filled(made.show.feeds.size, List<Text>())
   for at, drum in made.show.drums {
-    for index, feed in made.mechanisms[at].feeds {
-      names[feed].push(plan.circuit_name(drum, index))
-    }
+    for index, feed in made.mechanisms[at].feeds { names[feed].push(circuit_name(drum, index)) }
   }
 
   names

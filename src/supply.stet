@@ -1,9 +1,9 @@
 // Connects a show's circuits to its feeds, and refuses a sharing that would overload one.
 import bitset { BitSet }
 import ./audit
-import ./design { Design, Drum, watts_text }
+import ./design { Design, Drum, Unbuildable, watts_text }
+import ./mechanism { Mechanism, circuit_name }
 import ./meter { Fullness, Load }
-import ./plan { Mechanism, Unbuildable }
 import ./power
 import ./sharing { Problem }
 import ./wiring { Circuit }
@@ -88,7 +88,7 @@ fn tie_of(show: Design, drum: Drum, index: Size, circuit: Circuit) -> Size? {
     if tie is none { tie = Tie { feed, by: "panel {panel.name}" } }
     if tie is some(first) and first.feed != feed {
       fail Unbuildable {
-        message: "circuit {plan.circuit_name(drum, index)} is tied to feed "
+        message: "circuit {circuit_name(drum, index)} is tied to feed "
           + "{show.feeds[first.feed].name} by {first.by}, "
           + "and to feed {show.feeds[feed].name} by panel {panel.name}",
       }

@@ -3,7 +3,8 @@ import markup
 import unicode
 import ./audit
 import ./design { Design, Drum, watts_text }
-import ./plan { Mechanism, Plan }
+import ./mechanism { Mechanism, circuit_name }
+import ./plan { Plan }
 import ./strips { Span }
 import ./turn
 
@@ -89,7 +90,7 @@ fn room_for_labels(show: Design, drum: Drum, mechanism: Mechanism) -> F64 {
 fn track_label(show: Design, drum: Drum, mechanism: Mechanism, index: Int) -> Text {
   var facts = "{watts_text(audit.load_of(show, drum, mechanism.wiring.circuits[index]))} W"
   if mechanism.feed_name(show, index) is some(feed) { facts += ", {feed}" }
-  "{plan.circuit_name(drum, index)} ({facts})"
+  "{circuit_name(drum, index)} ({facts})"
 }
 
 fn legend() -> List<Html> {

@@ -2,6 +2,7 @@
 import csv
 import ./audit
 import ./design { watts_text }
+import ./mechanism { circuit_name }
 import ./plan { Plan }
 
 const header: List<Text> = [
@@ -17,7 +18,7 @@ pub fn write<E>(made: Plan, add: fn([u8]) fails E) {
   sheet.end_row()
   for at, drum in made.show.drums {
     for number, circuit in made.mechanisms[at].wiring.circuits {
-      name = plan.circuit_name(drum, number)
+      name = circuit_name(drum, number)
       feed = made.mechanisms[at].feed_name(made.show, number)
       load = watts_text(audit.load_of(made.show, drum, circuit))
       for index in circuit.bulbs {
