@@ -5,8 +5,7 @@ import ./gears { Train }
 import ./strips { Strip }
 import ./wiring { Circuit, Wiring }
 
-// `feeds` has the index of each circuit's feed, or is empty if the design has none.
-pub data Mechanism { steps: Size, train: Train, wiring: Wiring, feeds: List<Size> = [] }
+pub data Mechanism { steps: Size, train: Train, wiring: Wiring }
 
 // How long a step lasts with the gears that were chosen.
 pub fn Mechanism.step_seconds(self, show: Design) -> F64 {
@@ -43,11 +42,6 @@ pub fn Mechanism.tracks(self, drum: Drum) -> List<Size> {
   }
 
   tracks
-}
-
-// The name of a circuit's feed, or none if the design has no feeds.
-pub fn Mechanism.feed_name(self, show: Design, index: Int) -> Text? {
-  if show.feeds.is_empty() { none } else { show.feeds[@feeds[index]].name }
 }
 
 // The label that the plan, the wiring list and the template all use.

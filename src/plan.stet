@@ -3,6 +3,7 @@ import ./audit
 import ./design { Design, Drum, Unbuildable, watts_text }
 import ./gears
 import ./mechanism { Mechanism }
+import ./sharing { Sharing }
 import ./strips
 import ./supply
 import ./turn
@@ -11,12 +12,26 @@ import ./wiring
 const ms_per_minute = 60_000
 
 // There's a mechanism for each of the design's drums, in the same order.
-pub type Plan { pub readonly show: Design, pub readonly mechanisms: List<Mechanism> }
+pub type Plan {
+  pub readonly show: Design,
+  pub readonly mechanisms: List<Mechanism>,
+  pub readonly sharing: Sharing?,
+}
   claim @mechanisms.size == @show.drums.size
   claim every at, drum in @show.drums { is_right(@show, drum, @mechanisms[at]) }
-  claim every at, drum in @show.drums { supply.is_fed(@show, drum, @mechanisms[at]) }
-  claim every at, drum in @show.drums { supply.panels_stay_lit(@show, drum, @mechanisms[at]) }
-  claim supply.is_within_ratings(@show, @mechanisms)
+  claim (@sharing is none) == (@show.feeds.size == 0)
+  claim if @sharing is some(feeds) { feeds.size == @show.drums.size }
+  claim if @sharing is some(feeds) {
+    every at, drum in @show.drums { supply.is_fed(@show, drum, @mechanisms[at], feeds[at]) }
+  }
+
+  claim if @sharing is some(feeds) {
+    every at, drum in @show.drums {
+      supply.panels_stay_lit(@show, drum, @mechanisms[at], feeds[at])
+    }
+  }
+
+  claim if @sharing is some(feeds) { supply.is_within_ratings(@show, @mechanisms, feeds) }
 
 spec fn is_right(show: Design, drum: Drum, mechanism: Mechanism) -> Bool {
   audit.keeps_the_rules(show, drum, mechanism.steps, mechanism.wiring.circuits)
@@ -33,9 +48,10 @@ pub fn Plan.new(take show: Design) -> Plan {
 
   var mechanisms = List<Mechanism>()
   for drum in show.drums { mechanisms.push(mechanism_for(show, drum)) }
-  for at, feeds in supply.share(show, mechanisms) { mechanisms[at].feeds = feeds }
-  supply.check(show, mechanisms)
-  Plan { show, mechanisms }
+  if show.feeds.is_empty() { return Plan { show, mechanisms, sharing: none } }
+  sharing = supply.share(show, mechanisms)
+  supply.check(show, mechanisms, sharing)
+  Plan { show, mechanisms, sharing }
 }
 
 fn mechanism_for(show: Design, drum: Drum) -> Mechanism {
@@ -82,4 +98,9 @@ pub fn Plan.drums_with_tracks(self) -> List<Size> {
   }
 
   found
+}
+
+// The name of a circuit's feed, or none if the design has no feeds.
+pub fn Plan.feed_name(self, at: Size, index: Size) -> Text? {
+  @show.feeds[(try @sharing)[at][index]].name
 }

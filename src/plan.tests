@@ -72,7 +72,7 @@ test "panels that name different feeds are refused only if they share a circuit"
   panels = ["feed=generator", "", "feed=mains"]
   expect refusal(with_ties(15, "", panels))
     == "circuit gate:1 is tied to feed generator by panel p0, and to feed mains by panel p2"
-  expect Plan(parse.parse(with_ties(10, "", panels))).mechanisms[0].feeds == [1, 0]
+  expect Plan(parse.parse(with_ties(10, "", panels))).sharing == [[1, 0]]
 }
 
 test "a panel can't take a circuit off its drum's feed" {
@@ -82,7 +82,7 @@ test "a panel can't take a circuit off its drum's feed" {
 
 test "a drum and its panels may name the same feed" {
   text = with_ties(10, each("", "feed=generator"), List.filled(3, "feed=generator"))
-  expect Plan(parse.parse(text)).mechanisms[0].feeds == [1, 1]
+  expect Plan(parse.parse(text)).sharing == [[1, 1]]
 }
 
 // What the artist meant for one bulb, kept apart from anything that the program read.

@@ -3,7 +3,7 @@ import ./plan { Plan }
 import ./samples
 
 fn loads_of(made: Plan) -> (Int, Int, Int) {
-  most = peak(made.show, made.mechanisms, none)
+  most = peak(made.show, made.mechanisms, :whole_show)
   (connected(made.show), most, average(made.show, made.mechanisms))
 }
 

@@ -7,6 +7,9 @@ import ./exact_search
 import ./meter { Load, Meter }
 import ./trading
 
+// For each drum, the index of the feed that each of its circuits is on.
+pub type Sharing = List<List<Size>>
+
 // There's a rating for each feed. For each circuit, `ties` has the feed that it must be on, if any.
 pub data Problem { ratings: List<Milliwatts>, ties: List<Size?>, loads: List<Load> }
   where ratings.size > 0 and ties.size == loads.size

@@ -5,13 +5,14 @@ import ./design { Design, Drum, watts_text }
 import ./mechanism { Mechanism, circuit_name, is_direct }
 import ./plan { Plan }
 import ./power
+import ./sharing { Sharing }
 import ./strips { Strip }
 
 pub fn describe(made: Plan) -> Text {
   var text = "Motor at {made.show.motor} rpm, at most {watts_text(made.show.limit)} W a circuit\n"
   for at, drum in made.show.drums {
     text += "\n{drum_facts(made.show, drum, made.mechanisms[at])}"
-    text += "\n{circuit_table(made.show, drum, made.mechanisms[at])}"
+    text += "\n{circuit_table(made, at)}"
   }
 
   text
@@ -46,17 +47,19 @@ fn circuit_count(count: Int, at_least: Int) -> Text {
 
 expect circuit_count(12, 10) == "12, the fewest found; at most 2 could be saved"
 
-fn circuit_table(show: Design, drum: Drum, mechanism: Mechanism) -> Text {
+fn circuit_table(made: Plan, at: Size) -> Text {
+  drum = made.show.drums[at]
+  mechanism = made.mechanisms[at]
   var rows: List<List<Text>> = [["Circuit", "Bulbs", "Watts"]]
-  if not show.feeds.is_empty() { rows[0].push("Feed") }
+  if not made.show.feeds.is_empty() { rows[0].push("Feed") }
   rows[0].push("Steps with power")
   for index, circuit in mechanism.wiring.circuits {
     var row: List<Text> = [
       circuit_name(drum, index),
       "{circuit.bulbs.size}",
-      watts_text(audit.load_of(show, drum, circuit)),
+      watts_text(audit.load_of(made.show, drum, circuit)),
     ]
-    if mechanism.feed_name(show, index) is some(feed) { row.push(feed) }
+    if made.feed_name(at, index) is some(feed) { row.push(feed) }
     has_track = not is_direct(drum, mechanism.steps, circuit)
     row.push(if has_track { timing_chart(circuit.strips, mechanism.steps) } else { "direct" })
     rows.push(row)
@@ -73,11 +76,12 @@ fn timing_chart(track: [Strip], steps: Size) -> Text {
 
 pub fn describe_power(made: Plan) -> Text {
   var text = "Connected {watts_text(power.connected(made.show))} W\n"
-  text += "Peak {watts_text(power.peak(made.show, made.mechanisms, none))} W\n"
+  text += "Peak {watts_text(power.peak(made.show, made.mechanisms, :whole_show))} W\n"
   text += "Average {watts_text(power.average(made.show, made.mechanisms))} W\n"
-  for at, names in circuits_by_feed(made) {
+  sharing = made.sharing else return text
+  for at, names in circuits_by_feed(made.show, sharing) {
     feed = made.show.feeds[at]
-    peak = watts_text(power.peak(made.show, made.mechanisms, at))
+    peak = watts_text(power.peak(made.show, made.mechanisms, :feed(at, sharing)))
     carried = if names.is_empty() { "none" } else { names.join(" ") }
     text += "Feed {feed.name}: {peak} of {watts_text(feed.rating)} W: {carried}\n"
   }
@@ -85,10 +89,10 @@ pub fn describe_power(made: Plan) -> Text {
   text
 }
 
-fn circuits_by_feed(made: Plan) -> List<List<Text>> {
-  var names = List.filled(made.show.feeds.size, List<Text>())
-  for at, drum in made.show.drums {
-    for index, feed in made.mechanisms[at].feeds { names[feed].push(circuit_name(drum, index)) }
+fn circuits_by_feed(show: Design, sharing: Sharing) -> List<List<Text>> {
+  var names = List.filled(show.feeds.size, List<Text>())
+  for at, drum in show.drums {
+    for index, feed in sharing[at] { names[feed].push(circuit_name(drum, index)) }
   }
 
   names

@@ -87,8 +87,9 @@ test "the example entrance fits three feeds of 900 W" {
   text = entrance.utf8_lossy().replace("frame=200", "frame=200 steady={each("track", "direct")}")
   made = Plan(parse.parse("feed red 900\nfeed yellow 900\nfeed blue 900\n{text}"))
   expect describe_power(made).starts_with("Connected 3581 W\nPeak 2594 W\n")
+  sharing = made.sharing else panic("it has feeds")
   for feed in 0..3 {
-    expect power.peak(made.show, made.mechanisms, feed) <= 867_500
+    expect power.peak(made.show, made.mechanisms, :feed(feed, sharing)) <= 867_500
   }
 }
 

@@ -5,18 +5,17 @@ import ./design { Design, Drum, Unbuildable, watts_text }
 import ./mechanism { Mechanism, circuit_name }
 import ./meter { Fullness, Load }
 import ./power
-import ./sharing { Problem }
+import ./sharing { Problem, Sharing }
 import ./wiring { Circuit }
 
 // `by` is the drum or the panel that names the feed, as a message would put it.
 type Tie { feed: Size, by: Text }
 
 // Each circuit is on one of the design's feeds, and on the one that it's tied to if there is one.
-pub spec fn is_fed(show: Design, drum: Drum, mechanism: Mechanism) -> Bool {
-  if show.feeds.size > 0 {
-    mechanism.feeds.size == mechanism.wiring.circuits.size and every at, feed in mechanism.feeds {
-      feed < show.feeds.size and keeps_ties(drum, mechanism.wiring.circuits[at], feed)
-    }
+// Here and below, `feeds` is this drum's part of a sharing.
+pub spec fn is_fed(show: Design, drum: Drum, mechanism: Mechanism, feeds: [Size]) -> Bool {
+  feeds.size == mechanism.wiring.circuits.size and every at, feed in feeds {
+    feed < show.feeds.size and keeps_ties(drum, mechanism.wiring.circuits[at], feed)
   }
 }
 
@@ -32,24 +31,25 @@ spec fn panel_feed(drum: Drum, bulb: Int) -> Size? {
 }
 
 // If only one feed is live, no bulb of a panel that names it is left without power.
-pub spec fn panels_stay_lit(show: Design, drum: Drum, mechanism: Mechanism) -> Bool {
+pub spec fn panels_stay_lit(show: Design, drum: Drum, mechanism: Mechanism, feeds: [Size]) -> Bool {
   every number, bulb in drum.bulbs {
     if drum.panels.get(bulb.panel)?.feed is some(live) and live < show.feeds.size {
       any at, circuit in mechanism.wiring.circuits {
-        circuit.bulbs.has(number) and mechanism.feeds.get(at) == live
+        circuit.bulbs.has(number) and feeds.get(at) == live
       }
     }
   }
 }
 
-pub spec fn is_within_ratings(show: Design, mechanisms: [Mechanism]) -> Bool {
-  every at, feed in show.feeds { power.never_exceeds(show, mechanisms, at, feed.rating) }
+pub spec fn is_within_ratings(show: Design, mechanisms: [Mechanism], sharing: Sharing) -> Bool {
+  every at, feed in show.feeds {
+    power.never_exceeds(show, mechanisms, :feed(at, sharing), feed.rating)
+  }
 }
 
-// Returns the feed of each circuit of each drum, or empty lists if the design has no feeds.
-pub fn share(show: Design, mechanisms: [Mechanism]) -> List<List<Size>> {
-  var by_drum = List.filled(mechanisms.size, List<Size>())
-  if show.feeds.is_empty() { return by_drum }
+pub fn share(show: Design, mechanisms: [Mechanism]) -> Sharing {
+  require show.feeds.size > 0
+
   problem = Problem {
     ratings: show.feeds.map(feed => feed.rating),
     ties: ties_of(show, mechanisms),
@@ -57,6 +57,7 @@ pub fn share(show: Design, mechanisms: [Mechanism]) -> List<List<Size>> {
   }
 
   drums = problem.loads.map(load => load.drum)
+  var by_drum = List.filled(mechanisms.size, List<Size>())
   for circuit, feed in problem.share() { by_drum[drums[circuit]].push(feed) }
   by_drum
 }
@@ -112,22 +113,22 @@ fn loads_of(show: Design, mechanisms: [Mechanism]) -> List<Load> {
 }
 
 // This knows nothing of how the sharing was found.
-pub fn check(show: Design, mechanisms: [Mechanism]) {
-  require mechanisms.size == show.drums.size
+pub fn check(show: Design, mechanisms: [Mechanism], sharing: Sharing) {
+  require mechanisms.size == show.drums.size, sharing.size == show.drums.size
   claim if succeeds {
-    every at, drum in show.drums { is_fed(show, drum, mechanisms[at]) }
+    every at, drum in show.drums { is_fed(show, drum, mechanisms[at], sharing[at]) }
   }
 
-  claim succeeds == is_within_ratings(show, mechanisms)
+  claim succeeds == is_within_ratings(show, mechanisms, sharing)
 
-  if show.feeds.is_empty() { return }
   for at, drum in show.drums {
-    if not is_allowed(show, drum, mechanisms[at]) { panic("the sharing broke a rule") }
+    if not is_allowed(show, drum, mechanisms[at], sharing[at]) { panic("the sharing broke a rule") }
   }
 
   var found = List<Fullness>()
   for at, feed in show.feeds {
-    found.push(Fullness { peak: power.peak(show, mechanisms, at), rating: feed.rating })
+    peak = power.peak(show, mechanisms, :feed(at, sharing))
+    found.push(Fullness { peak, rating: feed.rating })
   }
 
   if found.all(feed => feed.peak <= feed.rating) { return }
@@ -138,12 +139,11 @@ pub fn check(show: Design, mechanisms: [Mechanism]) {
   }
 }
 
-fn is_allowed(show: Design, drum: Drum, mechanism: Mechanism) -> Bool {
-  require show.feeds.size > 0
-  claim result == is_fed(show, drum, mechanism)
+fn is_allowed(show: Design, drum: Drum, mechanism: Mechanism, feeds: [Size]) -> Bool {
+  claim result == is_fed(show, drum, mechanism, feeds)
 
-  if mechanism.feeds.size != mechanism.wiring.circuits.size { return false }
-  for at, feed in mechanism.feeds {
+  if feeds.size != mechanism.wiring.circuits.size { return false }
+  for at, feed in feeds {
     if feed >= show.feeds.size or feed != (drum.feed else feed) { return false }
     for bulb in mechanism.wiring.circuits[at].bulbs {
       if feed != (drum.panels[drum.bulbs[bulb].panel].feed else feed) { return false }

@@ -2,7 +2,7 @@
 import markup
 import unicode
 import ./audit
-import ./design { Design, Drum, watts_text }
+import ./design { Drum, watts_text }
 import ./mechanism { Mechanism, circuit_name }
 import ./plan { Plan }
 import ./strips { Span }
@@ -46,7 +46,7 @@ pub fn write<E>(made: Plan, add: fn([u8]) fails E) {
   var width = least_width, tops: List<F64> = [legend_height]
   for place, at in drawn {
     drum = made.show.drums[at]
-    labels = room_for_labels(made.show, drum, made.mechanisms[at])
+    labels = room_for_labels(made, at)
     width = max(width, 2.0 * margin + max(turn.circumference(drum), 100.0) + labels)
     tops.push(tops[place] + heading_height + length_of(drum, made.mechanisms[at]) + margin)
   }
@@ -62,7 +62,7 @@ pub fn write<E>(made: Plan, add: fn([u8]) fails E) {
     add(lines(grid(drum, mechanism, top)))
     for track, index in mechanism.tracks(drum) {
       middle = top + (F64(track) + 0.5) * F64(drum.pitch)
-      add(lines(track_drawing(made.show, drum, mechanism, index, middle)))
+      add(lines(track_drawing(made, at, index, middle)))
     }
   }
 
@@ -73,11 +73,12 @@ fn length_of(drum: Drum, mechanism: Mechanism) -> F64 {
   F64(mechanism.tracks(drum).size * drum.pitch)
 }
 
-fn room_for_labels(show: Design, drum: Drum, mechanism: Mechanism) -> F64 {
+fn room_for_labels(made: Plan, at: Size) -> F64 {
+  drum = made.show.drums[at]
   var room = letter_width * F64(drum.name.char_count() + 16)
-  if show.feeds.is_empty() { return room }
-  for index in mechanism.tracks(drum) {
-    text = track_label(show, drum, mechanism, index)
+  if made.show.feeds.is_empty() { return room }
+  for index in made.mechanisms[at].tracks(drum) {
+    text = track_label(made, at, index)
     room = max(
       room,
       label_gap + widest_letter * F64(max(text.char_count(), unicode.display_width(text))),
@@ -87,9 +88,11 @@ fn room_for_labels(show: Design, drum: Drum, mechanism: Mechanism) -> F64 {
   room
 }
 
-fn track_label(show: Design, drum: Drum, mechanism: Mechanism, index: Int) -> Text {
-  var facts = "{watts_text(audit.load_of(show, drum, mechanism.wiring.circuits[index]))} W"
-  if mechanism.feed_name(show, index) is some(feed) { facts += ", {feed}" }
+fn track_label(made: Plan, at: Size, index: Size) -> Text {
+  drum = made.show.drums[at]
+  circuit = made.mechanisms[at].wiring.circuits[index]
+  var facts = "{watts_text(audit.load_of(made.show, drum, circuit))} W"
+  if made.feed_name(at, index) is some(feed) { facts += ", {feed}" }
   "{circuit_name(drum, index)} ({facts})"
 }
 
@@ -122,15 +125,11 @@ fn grid(drum: Drum, mechanism: Mechanism, top: F64) -> List<Html> {
   shapes
 }
 
-fn track_drawing(
-  show: Design,
-  drum: Drum,
-  mechanism: Mechanism,
-  index: Int,
-  middle: F64,
-) -> List<Html> {
+fn track_drawing(made: Plan, at: Size, index: Size, middle: F64) -> List<Html> {
+  drum = made.show.drums[at]
+  mechanism = made.mechanisms[at]
   circuit = mechanism.wiring.circuits[index]
-  name = track_label(show, drum, mechanism, index)
+  name = track_label(made, at, index)
   var shapes: List<Html> = [
     label("track", margin + turn.circumference(drum) + label_gap, middle + 1.2, name),
   ]

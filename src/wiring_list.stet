@@ -19,7 +19,7 @@ pub fn write<E>(made: Plan, add: fn([u8]) fails E) {
   for at, drum in made.show.drums {
     for number, circuit in made.mechanisms[at].wiring.circuits {
       name = circuit_name(drum, number)
-      feed = made.mechanisms[at].feed_name(made.show, number)
+      feed = made.feed_name(at, number)
       load = watts_text(audit.load_of(made.show, drum, circuit))
       for index in circuit.bulbs {
         bulb = drum.bulbs[index]
