@@ -44,5 +44,5 @@ pub fn Mechanism.tracks(self, drum: Drum) -> List<Size> {
   tracks
 }
 
-// The label that the plan, the wiring list and the template all use.
+// The name that every output and message uses.
 pub fn circuit_name(drum: Drum, index: Int) -> Text { "{drum.name}:{index + 1}" }

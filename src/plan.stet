@@ -2,7 +2,7 @@
 import ./audit
 import ./design { Design, Drum, Unbuildable, watts_text }
 import ./gears
-import ./mechanism { Mechanism }
+import ./mechanism { Mechanism, circuit_name }
 import ./sharing { Sharing }
 import ./strips
 import ./supply
@@ -32,6 +32,10 @@ pub type Plan {
   }
 
   claim if @sharing is some(feeds) { supply.is_within_ratings(@show, @mechanisms, feeds) }
+
+// What the summary, the wiring list and the template all say of a circuit. It has no feed if the
+// design has none.
+pub data Label { name: Text, watts: Text, feed: Str? }
 
 spec fn is_right(show: Design, drum: Drum, mechanism: Mechanism) -> Bool {
   audit.keeps_the_rules(show, drum, mechanism.steps, mechanism.wiring.circuits)
@@ -100,7 +104,12 @@ pub fn Plan.drums_with_tracks(self) -> List<Size> {
   found
 }
 
-// The name of a circuit's feed, or none if the design has no feeds.
-pub fn Plan.feed_name(self, at: Size, index: Size) -> Text? {
-  @show.feeds[(try @sharing)[at][index]].name
+// `at` is the drum's index, and `index` is the circuit's on that drum.
+pub fn Plan.label(self, at: Size, index: Size) -> Label {
+  drum = @show.drums[at]
+  Label {
+    name: circuit_name(drum, index),
+    watts: watts_text(audit.load_of(@show, drum, @mechanisms[at].wiring.circuits[index])),
+    feed: if @sharing is some(feeds) { @show.feeds[feeds[at][index]].name[..] } else { none },
+  }
 }

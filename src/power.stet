@@ -119,11 +119,12 @@ fn draw_by_step(show: Design, at: Size, mechanism: Mechanism, scope: Scope) -> L
     load == drum_draw(show, at, mechanism, scope, step, mechanism.wiring.circuits.size)
   }
 
+  drum = show.drums[at]
   var draws = List.filled(mechanism.steps, 0)
   for index, circuit in mechanism.wiring.circuits {
     if scope is :feed(feed, sharing) and sharing[at][index] != feed { continue }
     power = audit.power_by_step(circuit.strips, mechanism.steps)
-    add_where(edit draws, power, audit.load_of(show, show.drums[at], circuit))
+    add_where(edit draws, power, audit.load_of(show, drum, circuit))
   }
 
   draws

@@ -18,6 +18,7 @@ pub data Problem { ratings: List<Milliwatts>, ties: List<Size?>, loads: List<Loa
 pub fn Problem.share(take self) -> List<Size> {
   Problem { ratings, ties, loads } = take self
   var meters = ratings.map(rating => Meter(rating)), free = List<Load>()
+  free.reserve(ties.count(tie => tie is none))
   for circuit, load in take loads {
     if ties[circuit] is some(feed) { meters[feed].add(load) } else { free.push(load) }
   }
@@ -29,6 +30,7 @@ pub fn Problem.share(take self) -> List<Size> {
   }
 
   var feeds = List<Size>(), taken = 0
+  feeds.reserve(ties.size)
   for tie in ties {
     feeds.push(tie else chosen[taken])
     if tie is none { taken += 1 }

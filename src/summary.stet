@@ -1,9 +1,8 @@
 // Describes a plan for a person to read.
 import unicode
-import ./audit
 import ./design { Design, Drum, watts_text }
 import ./mechanism { Mechanism, circuit_name, is_direct }
-import ./plan { Plan }
+import ./plan { Label, Plan }
 import ./power
 import ./sharing { Sharing }
 import ./strips { Strip }
@@ -54,12 +53,9 @@ fn circuit_table(made: Plan, at: Size) -> Text {
   if not made.show.feeds.is_empty() { rows[0].push("Feed") }
   rows[0].push("Steps with power")
   for index, circuit in mechanism.wiring.circuits {
-    var row: List<Text> = [
-      circuit_name(drum, index),
-      "{circuit.bulbs.size}",
-      watts_text(audit.load_of(made.show, drum, circuit)),
-    ]
-    if made.feed_name(at, index) is some(feed) { row.push(feed) }
+    Label { name, watts, feed } = made.label(at, index)
+    var row: List<Text> = [name, "{circuit.bulbs.size}", watts]
+    if feed is some(cell) { row.push(cell) }
     has_track = not is_direct(drum, mechanism.steps, circuit)
     row.push(if has_track { timing_chart(circuit.strips, mechanism.steps) } else { "direct" })
     rows.push(row)

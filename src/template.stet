@@ -1,10 +1,9 @@
 // Draws each drum's surface unrolled, at full size, as SVG. One unit is a millimeter.
 import markup
 import unicode
-import ./audit
-import ./design { Drum, watts_text }
-import ./mechanism { Mechanism, circuit_name }
-import ./plan { Plan }
+import ./design { Drum }
+import ./mechanism { Mechanism }
+import ./plan { Label, Plan }
 import ./strips { Span }
 import ./turn
 
@@ -78,7 +77,7 @@ fn room_for_labels(made: Plan, at: Size) -> F64 {
   var room = letter_width * F64(drum.name.char_count() + 16)
   if made.show.feeds.is_empty() { return room }
   for index in made.mechanisms[at].tracks(drum) {
-    text = track_label(made, at, index)
+    text = track_label(made.label(at, index))
     room = max(
       room,
       label_gap + widest_letter * F64(max(text.char_count(), unicode.display_width(text))),
@@ -88,12 +87,9 @@ fn room_for_labels(made: Plan, at: Size) -> F64 {
   room
 }
 
-fn track_label(made: Plan, at: Size, index: Size) -> Text {
-  drum = made.show.drums[at]
-  circuit = made.mechanisms[at].wiring.circuits[index]
-  var facts = "{watts_text(audit.load_of(made.show, drum, circuit))} W"
-  if made.feed_name(at, index) is some(feed) { facts += ", {feed}" }
-  "{circuit_name(drum, index)} ({facts})"
+fn track_label(circuit: Label) -> Text {
+  feed = circuit.feed else return "{circuit.name} ({circuit.watts} W)"
+  "{circuit.name} ({circuit.watts} W, {feed})"
 }
 
 fn legend() -> List<Html> {
@@ -129,7 +125,7 @@ fn track_drawing(made: Plan, at: Size, index: Size, middle: F64) -> List<Html> {
   drum = made.show.drums[at]
   mechanism = made.mechanisms[at]
   circuit = mechanism.wiring.circuits[index]
-  name = track_label(made, at, index)
+  name = track_label(made.label(at, index))
   var shapes: List<Html> = [
     label("track", margin + turn.circumference(drum) + label_gap, middle + 1.2, name),
   ]

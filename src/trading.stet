@@ -22,10 +22,9 @@ pub fn share(take meters: List<Meter>, loads: [Load]) -> List<Size> {
 
 fn place_heaviest_first(take meters: List<Meter>, loads: [Load]) -> Board {
   var board = Board { loads, feeds: List.filled(loads.size, 0), meters }
-  circuits = List.filled_by(loads.size, circuit => Size(circuit))
-  for circuit in circuits.sorted_by(each => -loads[each].milliwatts) {
-    board.place(circuit, board.least_full_with(loads[circuit]))
-  }
+  var circuits = List.filled_by(loads.size, circuit => Size(circuit))
+  circuits.sort_by_int(circuit => -loads[circuit].milliwatts)
+  for circuit in circuits { board.place(circuit, board.least_full_with(loads[circuit])) }
 
   board
 }

@@ -1,9 +1,7 @@
 // The electrician's list, as CSV: a row for each bulb, a circuit at a time.
 import csv
-import ./audit
 import ./design { watts_text }
-import ./mechanism { circuit_name }
-import ./plan { Plan }
+import ./plan { Label, Plan }
 
 const header: List<Text> = [
   "circuit", "circuit_watts", "panel", "part", "bulb", "x_mm", "y_mm", "lamp", "watts",
@@ -18,14 +16,12 @@ pub fn write<E>(made: Plan, add: fn([u8]) fails E) {
   sheet.end_row()
   for at, drum in made.show.drums {
     for number, circuit in made.mechanisms[at].wiring.circuits {
-      name = circuit_name(drum, number)
-      feed = made.feed_name(at, number)
-      load = watts_text(audit.load_of(made.show, drum, circuit))
+      Label { name, watts, feed } = made.label(at, number)
       for index in circuit.bulbs {
         bulb = drum.bulbs[index]
         part = drum.parts[bulb.part]
         sheet.write_cell(name)
-        sheet.write_cell(load)
+        sheet.write_cell(watts)
         sheet.write_cell(drum.panels[bulb.panel].name)
         sheet.write_cell(part.name)
         sheet.write_cell("{index - part.first_bulb + 1}")
