@@ -59,7 +59,7 @@ fn color_at(mechanism: Mechanism, tracks: [Size], row: Row, across: F64) -> u32 
 
   circuit = mechanism.wiring.circuits[index]
   off_center = (along - F64(track) - 0.5).abs()
-  is_copper = off_center < 0.3 and strips.has_power(circuit.strips, row.step)
+  is_copper = off_center < strips.copper_share / 2.0 and strips.has_power(circuit.strips, row.step)
   if row.is_axle {
     return if is_copper { spark } else { steel }
   }

@@ -4,6 +4,10 @@ import ./audit
 import ./design { Drum }
 import ./turn
 
+// The share of a track's pitch that its copper covers. The rest is left bare, to insulate the track
+// from its neighbors.
+pub const copper_share = 0.6
+
 // A run of steps in which a circuit has power. It stops just before `end`.
 pub data Strip { start: Int, end: Int }
 

@@ -10,19 +10,23 @@ import ./turn
 const margin = 10.0
 const legend_height = 32.0
 const heading_height = 18.0
-const least_width = 210.0
+const least_width = 210.0  // that of A4 paper
 
-// The rest of the pitch is left bare, to insulate a track from its neighbors.
-const copper_share = 0.6
+// The legend has a bar, which the workshop measures to see that the sheet was printed at full size.
+const bar_length = 100.0
+const bar_height = 3.0
 
-// A generous width for one character of a label.
-const letter_width = 3.0
+// From a drum's outline, or from the bar, to its label.
+const label_gap = 3.0
 
-// A label with a feed gets this much for each character, which is enough even if all are Ws.
+// Labels are set 3.5 mm high. The first width is generous for everyday text, and the second is
+// enough even if every letter is a W.
+const usual_letter = 3.0
 const widest_letter = 4.0
 
-// From a drum's outline to its labels.
-const label_gap = 3.0
+// The characters that are allowed for what follows a drum's name, as in ":123 (1234.5 W)", and one
+// more for the gap.
+const letters_after_name = 16
 
 const style: Html = """
   <style>
@@ -46,7 +50,7 @@ pub fn write<E>(made: Plan, add: fn([u8]) fails E) {
   for place, at in drawn {
     drum = made.show.drums[at]
     labels = room_for_labels(made, at)
-    width = max(width, 2.0 * margin + max(turn.circumference(drum), 100.0) + labels)
+    width = max(width, 2.0 * margin + max(turn.circumference(drum), bar_length) + labels)
     tops.push(tops[place] + heading_height + length_of(drum, made.mechanisms[at]) + margin)
   }
 
@@ -72,19 +76,27 @@ fn length_of(drum: Drum, mechanism: Mechanism) -> F64 {
   F64(mechanism.tracks(drum).size * drum.pitch)
 }
 
+// Without feeds, a label is its drum's name and two short numbers, so an estimate will do. A feed's
+// name may be of any length, and its label has to fit, so then each is measured. Measuring always
+// asks for at least as much room, so using it for both would widen the sheets that have no feeds.
 fn room_for_labels(made: Plan, at: Size) -> F64 {
   drum = made.show.drums[at]
-  var room = letter_width * F64(drum.name.char_count() + 16)
-  if made.show.feeds.is_empty() { return room }
+  if made.show.feeds.is_empty() { return estimated_room(drum) }
+  var room = 0.0
   for index in made.mechanisms[at].tracks(drum) {
-    text = track_label(made.label(at, index))
-    room = max(
-      room,
-      label_gap + widest_letter * F64(max(text.char_count(), unicode.display_width(text))),
-    )
+    room = max(room, measured_room(track_label(made.label(at, index))))
   }
 
   room
+}
+
+fn estimated_room(drum: Drum) -> F64 {
+  usual_letter * F64(drum.name.char_count() + letters_after_name)
+}
+
+// A wide character, such as a Chinese one, counts as two letters.
+fn measured_room(text: Str) -> F64 {
+  label_gap + widest_letter * F64(max(text.char_count(), unicode.display_width(text)))
 }
 
 fn track_label(circuit: Label) -> Text {
@@ -93,11 +105,12 @@ fn track_label(circuit: Label) -> Text {
 }
 
 fn legend() -> List<Html> {
+  bar_note = "Print at full size: this bar is {bar_length} mm."
   [
     style,
     "<rect width='100%' height='100%' fill='white'/>",
-    box("edge", margin, margin, 100.0, 3.0),
-    label("note", margin + 103.0, margin + 3.0, "Print at full size: this bar is 100 mm."),
+    box("edge", margin, margin, bar_length, bar_height),
+    label("note", margin + bar_length + label_gap, margin + bar_height, bar_note),
     label("note", margin, margin + 10.0, instructions[0]),
     label("note", margin, margin + 15.0, instructions[1]),
   ]
@@ -130,7 +143,7 @@ fn track_drawing(made: Plan, at: Size, index: Size, middle: F64) -> List<Html> {
     label("track", margin + turn.circumference(drum) + label_gap, middle + 1.2, name),
   ]
   for span in strips.copper(circuit.strips, drum, mechanism.steps) {
-    shapes.append(piece(span, middle, copper_share * F64(drum.pitch)))
+    shapes.append(piece(span, middle, strips.copper_share * F64(drum.pitch)))
   }
 
   shapes
