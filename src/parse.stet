@@ -20,19 +20,7 @@ type Parser {
   lamp_names: Names = Names { kind: "lamp" },
   drum_names: Names = Names { kind: "drum" },
   panel_names: Names = Names { kind: "panel" },
-}
-
-// The panel that's being read. Its bulbs and parts go straight onto its drum.
-type Draft {
-  line: Int,
-  name: Text,
-  drum: Size,
-  origin: Point,
-  feed: Size?,
-  first_bulb: Size,
-  part_names: Names = Names { kind: "part" },
-  frames: List<BitSet> = [],
-  unframed_line: Int? = none,  // the first line of bulbs that has no frame below it yet
+  draft: Draft? = none,
 }
 
 // The keys are in NFC, since a letter such as য় can be typed as one character or as two.
@@ -53,18 +41,20 @@ fn Names.find(self, word: Str) -> Size {
 }
 
 pub fn parse(text: Str) -> Design {
-  var parser = Parser {}, draft: Draft? = none
+  var parser = Parser {}
   unified = with_line_feeds(text)
   for index, line in unified.lines() {
     words = words_before_comment(line)
     keyword = words.first() else continue
-    if keyword == "panel" and draft.take() is some(done) { parser.finish_panel(done) }
-    parser.read(Statement { line: index + 1, keyword, words: words[1..] }, edit draft) catch e {
+
+    // A Mistake is in this line. An Error, about a panel that ends here, has a line of its own.
+    parser.read(Statement { line: index + 1, keyword, words: words[1..] }) catch Mistake(e) {
       fail Error { line: index + 1, message: e.message }
     }
   }
 
-  parser.finish_panel(draft else fail Error { line: none, message: "there's no panel" })
+  if parser.draft is none { fail Error { line: none, message: "there's no panel" } }
+  parser.finish_panel()
   limit = parser.limit else fail Error { line: none, message: "there's no load limit" }
   if parser.drums.first_where(drum => drum.panels.is_empty()) is some(idle) {
     fail Error { line: none, message: "drum {idle.name} has no panel" }
@@ -88,7 +78,7 @@ fn words_before_comment(line: Str) -> List<Str> {
   words
 }
 
-fn Parser.read(edit self, statement: Statement, edit draft: Draft?) {
+fn Parser.read(edit self, statement: Statement) {
   words = statement.words
   match statement.keyword {
     "limit" => {
@@ -108,23 +98,12 @@ fn Parser.read(edit self, statement: Statement, edit draft: Draft?) {
     }
     "lamp" => @add_lamp(words)
     "drum" => @add_drum(words)
-    "panel" => draft = @start_panel(statement.line, words)
-    "frame" => {
-      edit panel = draft else fail Mistake { message: "a frame needs a panel before it" }
-      var lit = BitSet.new()
-      for word in words { panel.select(@drums[panel.drum].parts, word, edit lit) }
-      panel.frames.push(lit)
-      panel.unframed_line = none
+    "panel" => {
+      @finish_panel()
+      @start_panel(statement)
     }
-    else => {
-      shape = Shape.from_name(statement.keyword)
-        else fail values.expected("a statement such as lamp, panel or frame", statement.keyword)
-      edit panel = draft else fail Mistake { message: "bulbs need a panel before them" }
-      [part, lamp, ..] = words else fail shape.usage()
-      points = shape.place(words[2..])
-      panel.add_bulbs(edit @drums[panel.drum], part, @lamp_names.find(lamp), points)
-      if panel.unframed_line is none { panel.unframed_line = statement.line }
-    }
+    "frame" => @add_frame(words)
+    else => @add_bulbs(statement)
   }
 }
 
@@ -158,31 +137,58 @@ fn Parser.add_drum(edit self, words: [Str]) {
   })
 }
 
-fn Parser.start_panel(edit self, line: Int, words: [Str]) -> Draft {
+// A panel lasts from its `panel` statement until the next one, or the end of the file.
+fn Parser.start_panel(edit self, statement: Statement) {
   form = "panel NAME drum=DRUM [at=X,Y] [feed=NAME]"
-  [name, ..] = words else fail usage(form)
-  given = values.settings(words[1..], ["drum", "at", "feed"])
+  [name, ..] = statement.words else fail usage(form)
+  given = values.settings(statement.words[1..], ["drum", "at", "feed"])
   drum = @drum_names.find(given.get("drum") else fail usage(form))
   @panel_names.define(name, @drums[drum].panels.size)
-  origin = values.point(given.get("at") else "0,0")
-  feed = given.get("feed").map(word => @feed_names.find(word))
-  Draft { line, name, drum, origin, feed, first_bulb: @drums[drum].bulbs.size }
+  @draft = Draft {
+    line: statement.line,
+    name,
+    drum,
+    origin: values.point(given.get("at") else "0,0"),
+    feed: given.get("feed").map(word => @feed_names.find(word)),
+    first_bulb: @drums[drum].bulbs.size,
+  }
 }
 
-fn Parser.finish_panel(edit self, take draft: Draft) {
-  Draft { line, name, drum, feed, first_bulb, frames, unframed_line, .. } = take draft
-  bulb_count = @drums[drum].bulbs.size - first_bulb
-  if bulb_count == 0 { fail Error { line, message: "panel {name} has no bulbs" } }
-  if frames.is_empty() { fail Error { line, message: "panel {name} has no frames" } }
-  if unframed_line is not none {
-    fail Error { line: unframed_line, message: "no frame comes after these bulbs" }
-  }
+fn Parser.add_bulbs(edit self, statement: Statement) {
+  shape = Shape.from_name(statement.keyword)
+    else fail values.expected("a statement such as lamp, panel or frame", statement.keyword)
+  edit panel = @draft else fail Mistake { message: "bulbs need a panel before them" }
+  [part, lamp, ..] = statement.words else fail shape.usage()
+  points = shape.place(statement.words[2..])
+  panel.add_bulbs(edit @drums[panel.drum], statement.line, part, @lamp_names.find(lamp), points)
+}
 
-  @drums[drum].panels.push(Panel { name, first_bulb, bulb_count, frames, feed })
+fn Parser.add_frame(edit self, words: [Str]) {
+  edit panel = @draft else fail Mistake { message: "a frame needs a panel before it" }
+  panel.add_frame(@drums[panel.drum].parts, words)
+}
+
+fn Parser.finish_panel(edit self) {
+  panel = @draft.take() else return
+  edit drum = @drums[panel.drum]
+  panel.finish(edit drum)
+}
+
+// The panel that's being read. Its bulbs and parts go straight onto its drum.
+type Draft {
+  line: Int,
+  name: Text,
+  drum: Size,
+  origin: Point,
+  feed: Size?,
+  first_bulb: Size,
+  part_names: Names = Names { kind: "part" },
+  frames: List<BitSet> = [],
+  unframed_line: Int? = none,  // the first line of bulbs that has no frame below it yet
 }
 
 // Statements that follow one another with the same name make one part.
-fn Draft.add_bulbs(edit self, edit drum: Drum, name: Str, lamp: Size, points: [Point]) {
+fn Draft.add_bulbs(edit self, edit drum: Drum, line: Int, name: Str, lamp: Size, points: [Point]) {
   if @part_names.get(name) != drum.parts.size - 1 {
     @part_names.define(name, drum.parts.size)
     drum.parts.push(Part { name, first_bulb: drum.bulbs.size, bulb_count: 0 })
@@ -194,6 +200,28 @@ fn Draft.add_bulbs(edit self, edit drum: Drum, name: Str, lamp: Size, points: [P
     position = Point { x: @origin.x + point.x, y: @origin.y + point.y }
     drum.bulbs.push(Bulb { position, lamp, panel: drum.panels.size, part })
   }
+
+  if @unframed_line is none { @unframed_line = line }
+}
+
+fn Draft.add_frame(edit self, parts: [Part], words: [Str]) {
+  var lit = BitSet.new()
+  for word in words { @select(parts, word, edit lit) }
+  @frames.push(lit)
+  @unframed_line = none
+}
+
+// Checks what can only be known once the whole panel has been read, and adds it to its drum.
+fn Draft.finish(take self, edit drum: Drum) {
+  Draft { line, name, feed, first_bulb, frames, unframed_line, .. } = take self
+  bulb_count = drum.bulbs.size - first_bulb
+  if bulb_count == 0 { fail Error { line, message: "panel {name} has no bulbs" } }
+  if frames.is_empty() { fail Error { line, message: "panel {name} has no frames" } }
+  if unframed_line is not none {
+    fail Error { line: unframed_line, message: "no frame comes after these bulbs" }
+  }
+
+  drum.panels.push(Panel { name, first_bulb, bulb_count, frames, feed })
 }
 
 // Lights the bulbs that a word names: petal, petal:3, petal:3-9, petal:3-9/2 or petal:3/2.

@@ -134,6 +134,10 @@ test "a mistake within a line is reported before the lack of a frame below it" {
   expect complaint("{text}\nbulbs row red 0,0") == "8: there's already a part named row"
 }
 
+test "what a panel lacks is reported before a mistake in the next panel's statement" {
+  expect complaint("{row}panel") == "4: panel p has no frames"
+}
+
 // Keyboards type the Bengali letter য় as one character or as two, which look just the same.
 const spellings: [Str] = ["পা\u{9df}", "পা\u{9af}\u{9bc}"]
 
