@@ -1,17 +1,18 @@
 #!/usr/bin/env python3
 """Builds a street of panels from the wiring list and the templates alone, as a workshop would,
-and checks it against what the artist drew. $PROGRAM is the built tool."""
+and checks it against what the artist drew."""
 import collections
-import csv
 import math
 import os
 import random
-import subprocess
 import xml.etree.ElementTree as xml
+
+from tool import read_wiring, run, write_design
 
 Drum = collections.namedtuple("Drum", "frame_counts diameter brush pitch")
 Box = collections.namedtuple("Box", "x y width height")
 
+DESIGN = "street.lights"
 LIMIT = 300
 LAMPS = {"small": 2, "medium": 2.5, "large": 7}
 DRUMS = {
@@ -43,19 +44,14 @@ def draw():
                     for bulb in range(first, PART_SIZE + 1, stride):
                         drawn[panel, part, str(bulb)] = LAMPS[lamp], lit
             lines += map(" ".join, frames)
-    with open("street.lights", "w") as file:
-        file.write("\n".join(lines))
+    write_design(DESIGN, lines)
     return drawn
-
-
-def run(command, *options):
-    return subprocess.check_output([os.environ["PROGRAM"], command, "street.lights", *options])
 
 
 def read_copper():
     """Returns the copper that passes under each circuit's brush, in millimeters from its drum's
     seam. This goes by where things are on the page, and never by their order in the file."""
-    page = xml.fromstring(run("strips"))
+    page = xml.fromstring(run("strips", DESIGN))
 
     def boxes(kind):
         shapes = page.findall(f"*[@class='{kind}']")
@@ -103,7 +99,7 @@ def conducts(drum, pieces, turn):
 
 unwired = draw()
 circuits = collections.defaultdict(list)
-for row in csv.DictReader(run("wiring").decode("utf-8-sig").splitlines()):
+for row in read_wiring(DESIGN):
     # A bulb that's listed twice is no longer there to pop.
     circuits[row["circuit"]].append(unwired.pop((row["panel"], row["part"], row["bulb"])))
 assert not unwired, "some bulbs have no circuit"
@@ -120,6 +116,6 @@ for name, bulbs in circuits.items():
                 is_on = conducts(drum, copper[name], (step + moment) / steps)
                 assert is_on == lit[step % len(lit)], f"{name} is wrong at step {step}"
 
-run("preview", "-o", "street.gif", "--length", "1s")
-run("frames", "-o", "frames", "--length", "200ms")
+run("preview", DESIGN, "-o", "street.gif", "--length", "1s")
+run("frames", DESIGN, "-o", "frames", "--length", "200ms")
 assert os.path.getsize("street.gif") > 0 and len(os.listdir("frames")) == 5

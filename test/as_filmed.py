@@ -1,11 +1,12 @@
 #!/usr/bin/env python3
-"""Plays a preview with a GIF decoder of its own, and checks by the film's clock that each bulb is
-lit in the frames that the artist drew. $PROGRAM is the built tool."""
+"""Plays films with a GIF decoder of its own. It checks by the film's clock that each bulb is lit in
+the frames that the artist drew, and that at one picture a frame, each picture shows its own frame."""
 import io
 import os
 import random
 import struct
-import subprocess
+
+from tool import run, write_design
 
 # A row of bulbs for each panel, from the top: its drum, the frame time and the number of frames.
 PANELS = [("quick", 150, 2), ("slow", 250, 3), ("slow", 250, 5), ("middle", 400, 4)]
@@ -14,8 +15,8 @@ WIDTH, MARGIN = 120, 10  # in pixels
 SETTLED = 30  # milliseconds after a switch, by which these filaments are hot or cold
 
 
-def draw():
-    """Writes the design, and returns whether each bulb is lit in each frame."""
+def draw_grid():
+    """Writes a design, and returns its path and whether each bulb is lit in each frame."""
     rng = random.Random(1)
     lines = ["limit 5", "lamp white watts=2 color=ffffff warm=5 cool=5"]
     lines += sorted({f"drum {drum} frame={time}" for drum, time, _ in PANELS})
@@ -28,9 +29,7 @@ def draw():
         for frame in range(count):
             lit = [f"b:{column + 1}" for column in range(SIDE) if drawn[row, column][frame]]
             lines.append(" ".join(["frame"] + lit))
-    with open("grid.lights", "w") as file:
-        file.write("\n".join(lines))
-    return drawn
+    return write_design("grid.lights", lines), drawn
 
 
 def expand(data):
@@ -90,9 +89,8 @@ def watch(drawn, pictures):
     return now
 
 
-def film(command, out, *options, design="grid.lights"):
-    arguments = [command, design, "-o", out, "--width", str(WIDTH), *options]
-    subprocess.check_call([os.environ["PROGRAM"], *arguments])
+def film(command, design, out, *options):
+    run(command, design, "-o", out, "--width", str(WIDTH), *options)
 
 
 def stills(folder):
@@ -100,24 +98,31 @@ def stills(folder):
     return [picture for name in names for picture in play(f"{folder}/{name}")]
 
 
-drawn = draw()
-film("preview", "turn.gif", "--rate", "20")
-assert watch(drawn, play("turn.gif")) == 15 * 250  # one turn of the slowest drum
-film("preview", "long.gif", "--length", "8s")
-assert watch(drawn, play("long.gif")) == 8000
-film("frames", "stills", "--rate", "10", "--length", "7s")
-assert watch(drawn, stills("stills")) == 7000
-for rate in (1, 2, 4, 5, 10, 20, 25, 50):
-    film("preview", "short.gif", "--rate", str(rate), "--length", "3s")
-    assert watch(drawn, play("short.gif")) == 3000
+def check_films_keep_time():
+    design, drawn = draw_grid()
+    film("preview", design, "turn.gif", "--rate", "20")
+    assert watch(drawn, play("turn.gif")) == 15 * 250  # one turn of the slowest drum
+    film("preview", design, "long.gif", "--length", "8s")
+    assert watch(drawn, play("long.gif")) == 8000
+    film("frames", design, "stills", "--rate", "10", "--length", "7s")
+    assert watch(drawn, stills("stills")) == 7000
+    for rate in (1, 2, 4, 5, 10, 20, 25, 50):
+        film("preview", design, "short.gif", "--rate", str(rate), "--length", "3s")
+        assert watch(drawn, play("short.gif")) == 3000
 
-# At one picture a frame, each picture shows its own frame, even with everyday filaments.
-with open("chase.lights", "w") as file:
-    file.write("limit 5\nlamp a watts=1\ndrum d\npanel p drum=d\nline b a 3 0,0 300,0\n")
-    file.write("frame b:1\nframe b:2\nframe b:3\n")
-film("frames", "chase", "--rate", "4", design="chase.lights")
-film("preview", "chase.gif", "--rate", "4", design="chase.lights")
-places = {1: MARGIN, 2: WIDTH // 2, 3: WIDTH - MARGIN}
-for pictures in (stills("chase"), play("chase.gif")):
-    brightest = [max(places, key=lambda n: reds[MARGIN * WIDTH + places[n]]) for reds, _ in pictures]
-    assert brightest == [1, 2, 3], f"the brightest bulbs are {brightest}"
+
+def check_each_picture_shows_its_own_frame():
+    """Three bulbs light in turn. Unlike the grid's, their filaments are as slow as everyday ones."""
+    lines = ["limit 5", "lamp a watts=1", "drum d", "panel p drum=d", "line b a 3 0,0 300,0"]
+    design = write_design("chase.lights", lines + ["frame b:1", "frame b:2", "frame b:3"])
+    film("frames", design, "chase", "--rate", "4")
+    film("preview", design, "chase.gif", "--rate", "4")
+    row = MARGIN * WIDTH
+    pixels = {1: row + MARGIN, 2: row + WIDTH // 2, 3: row + WIDTH - MARGIN}
+    for pictures in (stills("chase"), play("chase.gif")):
+        brightest = [max(pixels, key=lambda bulb: reds[pixels[bulb]]) for reds, _ in pictures]
+        assert brightest == [1, 2, 3], f"the brightest bulbs are {brightest}"
+
+
+check_films_keep_time()
+check_each_picture_shows_its_own_frame()

@@ -1,15 +1,16 @@
 #!/usr/bin/env python3
 """Works out random shows' loads from the artist's frames and the wiring list alone, by trying every
-position of the drums, and checks the other outputs against them. $PROGRAM is the built tool."""
+position of the drums, and checks the other outputs against them."""
 import collections
-import csv
 import itertools
 import math
-import os
 import random
-import subprocess
 import xml.etree.ElementTree as xml
 from fractions import Fraction
+
+from tool import attempt, read_wiring, run, write_design
+
+DESIGN = "show.lights"
 
 Drum = collections.namedtuple("Drum", "steps tie is_direct")
 Bulb = collections.namedtuple("Bulb", "drum watts lit tie")
@@ -35,14 +36,8 @@ def draw(rng, choose_panel_feed):
                 lines.append(f"bulbs {part} w{bulbs[part].watts} 0,0")
             for frame in range(count):
                 lines.append(" ".join(["frame"] + [p for p in parts if bulbs[p].lit[frame]]))
-    with open("show.lights", "w") as file:
-        file.write("\n".join(lines))
+    write_design(DESIGN, lines)
     return ratings, drums, bulbs
-
-
-def run(command):
-    output = subprocess.check_output([os.environ["PROGRAM"], command, "show.lights"])
-    return output.decode("utf-8-sig")
 
 
 def peak(drums, bulbs):
@@ -61,7 +56,7 @@ def average(bulbs):
 
 def check(ratings, drums, bulbs):
     circuits = collections.defaultdict(list)
-    for row in csv.DictReader(run("wiring").splitlines()):
+    for row in read_wiring(DESIGN):
         circuits[row["circuit"], row["feed"]].append(bulbs[row["part"]])
 
     expected = [
@@ -73,7 +68,7 @@ def check(ratings, drums, bulbs):
         names = [name for name, own in circuits if own == feed]
         most = peak(drums, [bulb for name in names for bulb in circuits[name, feed]])
         expected.append(f"Feed {feed}: {most} of {rating} W: {' '.join(names) or 'none'}")
-    assert run("power").splitlines() == expected
+    assert run("power", DESIGN).splitlines() == expected
 
     rows, labels = [], []
     for (name, feed), carried in circuits.items():
@@ -86,15 +81,15 @@ def check(ratings, drums, bulbs):
             chart = "".join(".#"[lit[step % len(lit)]] for step in range(drum.steps))
             labels.append(f"{name} ({watts} W, {feed})")
         rows.append([name, str(len(carried)), str(watts), feed, chart])
-    printed = map(str.split, run("plan").splitlines())
+    printed = map(str.split, run("plan", DESIGN).splitlines())
     assert [words for words in printed if words and ":" in words[0]] == rows
-    page = xml.fromstring(run("strips"))
+    page = xml.fromstring(run("strips", DESIGN))
     assert [label.text for label in page.findall("*[@class='track']")] == labels
 
 
 def parts_by_circuit():
     parts = collections.defaultdict(list)
-    for row in csv.DictReader(run("wiring").splitlines()):
+    for row in read_wiring(DESIGN):
         parts[row["circuit"]].append(row["part"])
     return parts
 
@@ -104,8 +99,7 @@ def check_tied(untied, ratings, drums, bulbs):
     for name, parts in untied.items():
         ties = {drums[bulbs[parts[0]].drum].tie} | {bulbs[part].tie for part in parts}
         if len(ties - {None}) > 1:
-            command = [os.environ["PROGRAM"], "plan", "show.lights"]
-            ran = subprocess.run(command, capture_output=True)
+            ran = attempt("plan", DESIGN)
             assert (ran.returncode, ran.stdout) == (1, b"")
             assert f"circuit {name} is tied to feed" in ran.stderr.decode()
             return "refused"

@@ -1,9 +1,9 @@
 #!/usr/bin/env python3
 """Checks that a group which is hard to pack still gets its plan soon, and that many circuits are soon
-shared among feeds. $PROGRAM is the built tool."""
-import os
+shared among feeds."""
 import random
-import subprocess
+
+from tool import run, write_design
 
 PATIENCE = 100  # seconds, which is over five times what the slowest needs
 SHARING_PATIENCE = 30  # likewise
@@ -17,9 +17,7 @@ def plan(wattages, most_bulbs, limit):
         lines.append(f"lamp l{n} watts={rng.randint(20_000, 90_000) / 1000}")
         lines.append(f"line b l{n} {rng.randint(1, most_bulbs)} 0,0 9,9")
     name = f"{wattages}-wattages-{most_bulbs}-each-{limit}-W.lights"
-    with open(name, "w") as file:
-        file.write("\n".join(lines + ["frame b"]))
-    subprocess.check_output([os.environ["PROGRAM"], "plan", name], timeout=PATIENCE)
+    run("plan", write_design(name, lines + ["frame b"]), timeout=PATIENCE)
 
 
 def share(circuits, feeds, drums, frame_counts, ties_a_panel):
@@ -37,9 +35,7 @@ def share(circuits, feeds, drums, frame_counts, ties_a_panel):
             for _ in range(count):
                 lines.append(" ".join(["frame"] + [f"b:{n}" for n in bulbs if rng.random() < 0.5]))
     name = f"{feeds}-feeds-{drums}-drums.lights"
-    with open(name, "w") as file:
-        file.write("\n".join(lines))
-    subprocess.check_output([os.environ["PROGRAM"], "power", name], timeout=SHARING_PATIENCE)
+    run("power", write_design(name, lines), timeout=SHARING_PATIENCE)
 
 
 for feeds in (3, 1000):
