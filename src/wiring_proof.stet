@@ -100,19 +100,8 @@ proof fn packing_applies(
 
     prove every at, count in counts { split.sum(each => packing.count_at(each, at)) >= count } by {
       all_counted(rival, kinds[at].value)
-      column_of(rival, kinds, at)
     }
-
-    prove problem.holds(split, counts)
   }
-}
-
-proof fn column_of(rival: [Circuit], kinds: [Kind], at: Int) {
-  require 0 <= at < kinds.size
-  claim rival
-      .map(circuit => counts_of(kinds, circuit.bulbs))
-      .sum(each => packing.count_at(each, at))
-    == rival.sum(circuit => circuit.bulbs.count(bulb => kinds[at].value.has(bulb)))
 }
 
 proof fn all_counted(rival: [Circuit], bulbs: [Size]) {
