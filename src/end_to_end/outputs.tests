@@ -4,6 +4,21 @@ import ../main { printed, refused, run_on, sample, with_design }
 
 with scenarios
 
+const readme: [u8] = embed "../../README.md"
+const sun: [u8] = embed "../../examples/sun.lights"
+
+// The text as a block of code in Markdown, between blank lines.
+fn as_block(text: Str) -> Text {
+  lines = text.trim_end().lines().map(line => if line.is_empty() { "" } else { "    {line}" })
+  "\n\n{lines.join("\n")}\n\n"
+}
+
+test "README.md shows the example's design, and just what plan prints for it" {
+  ran = run_on(sun.utf8_lossy(), "plan")
+  expect ran.exit_code == 0
+  expect readme.contains(as_block(sun.utf8_lossy())) and readme.contains(as_block(ran.stdout))
+}
+
 test "plan describes each drum" {
   expect run_on(sample, "plan") == printed("""
     Motor at 60 rpm, at most 10 W a circuit
