@@ -40,7 +40,6 @@ Circuits and drums:
 - Every circuit that isn't direct has a track, even one that's always lit (a full ring) or never lit
   (bare wood). A track keeps its circuit's name, so a template's numbers skip the direct circuits.
 - A never-lit circuit is on a feed too. Its watts count as connected, and toward no peak.
-- A drum is as long as its tracks need. Nothing limits that, and `plan` prints it.
 - A strip is shorter than its steps by half a brush at each end, since a brush conducts as soon as
   its edge touches. Copper covers 60% of a track's pitch.
 - Gears have 12 to 96 teeth. If they can't give the frame time exactly, `plan` and the preview use

@@ -119,6 +119,10 @@ name, so other panels' bulbs may come along. If a circuit is tied to two differe
 panels or by a panel and its drum, the design is refused. Naming a feed doesn't keep free circuits
 off it.
 
+In practice, two pictures on one drum can seldom name different feeds, since their always-lit bulbs
+have the same timing and tend to share a circuit. A generator that's named for one picture may be
+given free circuits too, which would run on alone in a power cut.
+
 With feeds, each circuit is put on one. That choice is the *sharing*, and `power` gives each feed's
 peak, rating and circuits. A feed's fullness is its peak divided by its rating, and the sharing
 makes the greatest fullness small.
@@ -136,7 +140,8 @@ a design the same sharing.
 A peak may equal its rating. If the best sharing found exceeds one, every command exits with 1,
 writes nothing, and names the fullest feed.
 
-Limits and ratings are steady watts. The surge of a cold filament isn't counted, so leave room for it.
+Limits and ratings are steady watts. The surge of a cold filament isn't counted, and no output
+mentions it, so leave room for it.
 
 ## Limits and speed
 
@@ -147,11 +152,23 @@ dozens of finely graded wattages, or with a few that are far apart, such as 0.07
 floodlights under a limit of 5,000 W.
 
 Beyond four feeds or twelve free circuits, a design may be refused though some sharing would fit.
+Only the fullest feed is relieved then, so beside a full generator, the phases may be less even than
+they could be.
+
+The program gives no warning of these:
+- Two bulbs can be put in one place, as where two lines meet at a corner. Both are wired and listed,
+  though nobody can build that. The example entrance has three at the foot of its oil lamp's flames.
+- A drum is as long as its tracks need, even if that's too long to build. `plan` prints its length,
+  which is 4.5 m for 300 tracks at the default pitch. All the templates are on one sheet.
+- A film lasts for a whole number of pictures, so a short one loops at the wrong pace. At the default
+  rate, two frames of 250 ms loop in 520 ms, and two of 50 ms in 120 ms.
+- Two runs of `frames` into one new folder can both succeed, though one's pictures replace the
+  other's. A run that's interrupted leaves whole pictures, which look like a shorter film.
 
 On four cores, a million bulbs in 240 frames are planned in one to three seconds, and filmed at 10
 to 30 pictures a second. A group that's hard to pack adds up to a second, or 15 s if it has
 thousands of wattages. Sharing 10,000 circuits among feeds adds about a second at most, or 3 s if a
-turn has 15,000 steps.
+turn has 15,000 steps. A million bulbs that each have their own timing can take 5 s, and 1.3 GB.
 
 ## What's proved, and what's only tested
 
